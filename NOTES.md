@@ -1,0 +1,25 @@
+# Notes
+
+## Open questions for the owner
+SPEC.md is a brief, so each of these was decided here. Each changes the physics.
+
+1. **What is "close enough for light to connect them"?** Two hits on different sensors connect if
+   the gap between them is *at most* light's travel time between the sensors, plus a tolerance. One
+   flash between two sensors reaches both at once, so a shorter gap counts too.
+2. **Is a delayed flash a single hit, or a second event?** Both are linked. A stray hit joins the
+   earlier event as a delayed hit. A second event stays an event, and says which one it follows.
+3. **Is a sensor listening during its echo window?** Yes: only busy periods stop it. Otherwise an
+   event's first hits could blind the detector to the rest of it.
+4. **Which clock are the times on?** Hits and busy periods are stamped at the readout's end of the
+   cable, so both lose the cable delay. The run's start and end are times at the sensors, and each
+   sensor is taken to be recorded for all of the run unless a busy period says otherwise.
+5. **Do hits in blind time make events?** No, so that events divided by live time is a fair rate.
+
+## Rules that must always hold
+1. Each hit belongs to at most one event, and no hit goes missing from the accounts.
+2. One sensor alone never makes an event.
+3. Live and blind time total the run, to the nanosecond.
+4. A nanosecond is live exactly when enough sensors were listening in it.
+5. Splitting the input into different files, in any order, never changes the events.
+6. No event has an echo in it, or a hit from when its sensor was busy or the detector was blind.
+7. Hits that light can connect are grouped together, and no others are.
