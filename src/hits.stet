@@ -1,0 +1,70 @@
+// Hits, the one order that they're handled in, and the removal of electrical echoes.
+import ./times { Time, Window }
+
+// `sensor` is a position in the detector's list of sensors.
+pub data Hit { time: Time, sensor: Size }
+
+pub Hit is Ordered
+
+pub spec fn is_in_time_order(hits: [Hit]) -> Bool {
+  every i in 0..hits.size {
+    every j in i..hits.size { hits[i].time <= hits[j].time }
+  }
+}
+
+// Ties go by sensor, so the result doesn't depend on the order that the hits were read in.
+pub fn in_time_order(take hits: List<Hit>) -> List<Hit> {
+  claim is_permutation(result, old hits)
+  claim result.sorted((a, b) => a < b)
+  claim is_in_time_order(result)
+
+  hits.sort()
+  hits
+}
+
+pub data Sifted { kept: List<Hit> = [], dropped: List<Hit> = [] }
+
+pub spec fn is_echo_of(hit: Hit, source: Hit, window: Int) -> Bool {
+  hit.sensor == source.sensor and 0 <= hit.time - source.time <= window
+}
+
+// Drops each hit that comes within `window` of its sensor's last kept hit. An echo doesn't restart
+// the window, or a noisy sensor could be silenced for good.
+pub fn remove_echoes(hits: [Hit], window: Window) -> Sifted {
+  proved require is_in_time_order(hits)
+  claim every hit: Hit {
+    result.kept.count_of(hit) + result.dropped.count_of(hit) == hits.count_of(hit)
+  }
+
+  claim every echo in result.dropped {
+    any source in result.kept { is_echo_of(echo, source, window) }
+  }
+
+  claim every j in 0..result.kept.size {
+    every i in 0..j { not is_echo_of(result.kept[j], result.kept[i], window) }
+  }
+
+  claim every hit: Hit { result.kept.count_of(hit) <= 1 }
+  claim is_in_time_order(result.kept)
+
+  var sifted = Sifted {}, last_kept = Map<Size, Time>()
+  for at, hit in hits {
+    invariant every kept in sifted.kept {
+      every later in at..hits.size { kept.time <= hits[later].time }
+    }
+
+    invariant every sensor, time in last_kept { sifted.kept.has(Hit { time, sensor }) }
+    invariant every kept in sifted.kept {
+      last_kept.get(kept.sensor) is some(time) and kept.time <= time
+    }
+
+    if last_kept.get(hit.sensor) is some(time) and hit.time - time <= window {
+      sifted.dropped.push(hit)
+    } else {
+      sifted.kept.push(hit)
+      last_kept[hit.sensor] = hit.time
+    }
+  }
+
+  sifted
+}
