@@ -1,0 +1,57 @@
+// Tells events from noise.
+import ./hits { Hit }
+
+pub type MinSensors = Int where it >= 2, "must be at least 2, since one sensor never makes an event"
+
+pub data Event {
+  prompt: List<Hit>,  // The coincidence itself, in time order.
+}
+
+pub fn Event.start(self) -> Int { @prompt[0].time }
+pub fn Event.end(self) -> Int { @prompt[@prompt.size - 1].time }
+
+pub spec fn Event.has_two_sensors(self) -> Bool {
+  any a in @prompt {
+    any b in @prompt { a.sensor != b.sensor }
+  }
+}
+
+pub data Found { events: List<Event> = [], noise: List<Hit> = [] }
+
+pub spec fn Found.count_in_events(self, hit: Hit) -> Int {
+  @events.sum(event => event.prompt.count_of(hit))
+}
+
+pub spec fn Found.count_of(self, hit: Hit) -> Int { @count_in_events(hit) + @noise.count_of(hit) }
+
+pub fn sensor_count(hits: [Hit]) -> Size {
+  claim if result >= 2 {
+    any a in hits {
+      any b in hits { a.sensor != b.sensor }
+    }
+  }
+
+  var sensors = hits.map(hit => hit.sensor)
+  sensors.sort()
+  sensors.dedup()
+  sensors.size
+}
+
+// A group is an event if enough different sensors are in it.
+pub fn select_events(take groups: List<List<Hit>>, min_sensors: MinSensors) -> Found {
+  claim every event in result.events { event.has_two_sensors() }
+  claim every hit: Hit {
+    result.count_of(hit) == (old groups).sum(group => group.count_of(hit))
+  }
+
+  var found = Found {}
+  for group in take groups {
+    if sensor_count(group) >= min_sensors {
+      found.events.push(Event { prompt: group })
+    } else {
+      found.noise.append(group)
+    }
+  }
+
+  found
+}
