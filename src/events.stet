@@ -4,7 +4,9 @@ import ./hits { Hit }
 pub type MinSensors = Int where it >= 2, "must be at least 2, since one sensor never makes an event"
 
 pub data Event {
-  prompt: List<Hit>,  // The coincidence itself, in time order.
+  prompt: List<Hit>,        // The coincidence itself, in time order.
+  delayed: List<Hit> = [],  // Stray hits that were linked to it afterward, in time order.
+  follows: Size? = none,    // If this event is itself a delayed flash, the index of the one before.
 }
 
 pub fn Event.start(self) -> Int { @prompt[0].time }
@@ -18,11 +20,14 @@ pub spec fn Event.has_two_sensors(self) -> Bool {
 
 pub data Found { events: List<Event> = [], noise: List<Hit> = [] }
 
-pub spec fn Found.count_in_events(self, hit: Hit) -> Int {
-  @events.sum(event => event.prompt.count_of(hit))
+// How many times `hit` appears in these events, as a prompt or a delayed hit.
+pub spec fn appearances(hit: Hit, events: [Event]) -> Int {
+  events.sum(event => event.prompt.count_of(hit) + event.delayed.count_of(hit))
 }
 
-pub spec fn Found.count_of(self, hit: Hit) -> Int { @count_in_events(hit) + @noise.count_of(hit) }
+pub spec fn Found.count_of(self, hit: Hit) -> Int {
+  appearances(hit, @events) + @noise.count_of(hit)
+}
 
 pub fn sensor_count(hits: [Hit]) -> Size {
   claim if result >= 2 {
