@@ -22,6 +22,13 @@ pub fn in_time_order(take hits: List<Hit>) -> List<Hit> {
   hits
 }
 
+pub proof fn reading_order_is_ignored(a: List<Hit>, b: List<Hit>) {
+  require is_permutation(a, b)
+  claim identical(in_time_order(a), in_time_order(b))
+
+  permutation_sorted(in_time_order(a), in_time_order(b), (x, y) => x < y)
+}
+
 pub data Sifted { kept: List<Hit> = [], dropped: List<Hit> = [] }
 
 pub spec fn is_echo_of(hit: Hit, source: Hit, window: Int) -> Bool {
@@ -67,4 +74,15 @@ pub fn remove_echoes(hits: [Hit], window: Window) -> Sifted {
   }
 
   sifted
+}
+
+pub fn sift(hits: [Hit], should_keep: pure fn(Hit) -> Bool) -> Sifted {
+  claim every hit: Hit {
+    result.kept.count_of(hit) + result.dropped.count_of(hit) == hits.count_of(hit)
+  }
+
+  claim every hit in result.kept { should_keep(hit) }
+  claim if is_in_time_order(hits) { is_in_time_order(result.kept) }
+
+  Sifted { kept: hits.filter(should_keep), dropped: hits.filter(hit => not should_keep(hit)) }
 }
