@@ -1,0 +1,52 @@
+// Reads a CSV file a record at a time, and says where any mistake is.
+import cli
+import csv
+import io
+
+// The message names the file, and the line if there is one.
+pub data BadInput { message: Text }
+
+// How a handler refuses a record.
+pub data BadRecord { message: Text }
+
+// This doesn't wait for a record, or a file with one hit and no header would pass as empty.
+fn check_header<T: csv.Csv>(names: [Text]) {
+  for column in csv.column_names<T>() {
+    if not names.any(name => name.trim() == column) {
+      fail BadRecord { message: "the header has no column {column}" }
+    }
+  }
+}
+
+pub fn each_record<T: csv.Csv + Owned>(file: cli.FileOrDash, handle: fn(T) fails BadRecord) {
+  var rows = csv.named_line_reader(','), line_number = 0
+  {
+    io.reader_or_stdin(file.path()).each_line(line => {
+      line_number += 1
+      had_header = not rows.names.is_empty()
+      match rows.add_line(line) {
+        :row => handle(rows.decode<T>(csv.RecordOptions { trim_cells: true }))
+        :invalid(kind) => fail BadRecord { message: "{kind.message()}" }
+        :need_input => if not had_header and not rows.names.is_empty() {
+          check_header<T>(rows.names)
+        }
+      }
+    })
+  } catch e {
+    fail BadInput {
+      message: match e {
+        io.Error(error) => "{error.unquoted()}"
+        BadRecord(bad) => "{file.text()}:{line_number}: {bad.message}"
+        csv.RecordError(bad) => "{file.text()}:{line_number}: {bad.column}: {bad.message}"
+      },
+    }
+  }
+
+  if rows.end() is :invalid(kind) {
+    fail BadInput { message: "{file.text()}:{rows.error_line()}: {kind.message()}" }
+  }
+
+  if rows.names.is_empty() {
+    fail BadInput { message: "{file.text()}: there's no header" }
+  }
+}
