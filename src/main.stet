@@ -8,9 +8,11 @@ import ./input { read_input }
 import ./light { Distance, Light, RefractiveIndex }
 import ./report { report }
 import ./spans { Span }
+import ./tables
 import ./times { Timestamp, Window }
 
 type Files = List<cli.FileOrDash> where it.size > 0
+type Output = report | events | hits | periods
 
 // Builds particle events from light sensors' hits, and measures the detector's live time.
 data Options {
@@ -19,6 +21,7 @@ data Options {
   busy: List<cli.FileOrDash>,  // CSV of sensor,start_ns,end_ns
   start_ns: Timestamp,  // the run's first nanosecond
   end_ns: Timestamp,  // the first nanosecond after the run
+  print: Output = :report,  // all but the report are CSV
   min_sensors: MinSensors = 2,  // different sensors that an event needs
   min_listening: Int?,  // listening sensors that live time needs (default: --min-sensors)
   refractive_index: RefractiveIndex = 1.35,  // group index of the water or ice
@@ -30,7 +33,7 @@ data Options {
   where start_ns < end_ns, "--end-ns must be after --start-ns",
     (min_listening else min_sensors) >= min_sensors, "--min-listening can't be below --min-sensors"
 
-Options is cli.Cli { hits as "HITS" }
+Options is cli.Cli { hits as "HITS", print as "--print" }
 
 fn Options.settings(self) -> Settings {
   Settings {
@@ -51,8 +54,14 @@ fn main() -> u8 {
 
   settings = options.settings()
   analysis = analyze(input.hits, input.sensors, settings)
-  output = report(analysis, settings.run, input.hits.size)
-  io.write_stdout(output) catch e {
+  {
+    match options.print {
+      :report => io.write_stdout(report(analysis, settings.run, input.hits.size))
+      :events => tables.print_events(analysis.events)
+      :hits => tables.print_hits(analysis, input.sensors)
+      :periods => tables.print_periods(analysis.timeline)
+    }
+  } catch e {
     return io.report(3, "flashes: the output is incomplete: {e}")
   }
 

@@ -42,6 +42,46 @@ test "the report has the events, the live time and a count of every kind of hit"
   })
 }
 
+test "each table is CSV" with scenarios {
+  with_tool(() => {
+    expect run_command("{usual} --print events hits").stdout
+      == "event,start_ns,duration_ns,sensors,prompt_hits,delayed_hits,follows\n1,500,100,2,2,0,\n"
+    expect run_command("{usual} --print hits hits").stdout
+      == "sensor,time_ns,corrected_ns,fate,event\nA,600,500,prompt,1\nB,1600,600,prompt,1\n"
+    expect run_command("{usual} --print periods hits").stdout == """
+      start_ns,end_ns,duration_ns,state
+      0,50000,50000,live
+      50000,51000,1000,blind
+      51000,100000,49000,live
+
+      """
+  })
+}
+
+test "giving a file twice doesn't change the events" with scenarios {
+  with_tool(() => {
+    expect run_command("{usual} --busy busy --print events hits hits")
+      == run_command("{usual} --print events hits")
+  })
+}
+
+test "times at the ends of their range stay exact" with scenarios {
+  (last, delay) = (4_000_000_000_000_000_000, 100_000_000_000_000_000)
+  with_tool(() => {
+    write_file(
+      "sensors",
+      "{sensor_header}A,0,0,0,{delay}\nB,0,0,0,-{delay}\nC,0,0,0,1\nD,0,0,0,2\n",
+    )
+    write_file("busy", "sensor,start_ns,end_ns\nA,-{last},{last}\n")
+    write_file("early", "sensor,time_ns\nA,-{last}\nB,-{last}\n")
+    write_file("late", "sensor,time_ns\nA,{last}\nB,{last}\nC,{last}\nD,{last}\n")
+    command = "--sensors sensors --busy busy --start-ns -{last} --end-ns {last} early late"
+    expect run_command("{command} --print events").stdout
+      .ends_with("follows\n1,{last - 2},1,2,2,0,\n")
+    expect run_command("{command} --min-listening 4").stdout.contains(" {2 * last - delay}\n")
+  })
+}
+
 fn expect_refused(file: Str, contents: Str, message: Str) {
   write_file(file, contents)
   expect run_command("{usual} hits")

@@ -1,24 +1,29 @@
-// The report for people to read. Events are numbered from 1.
+// The report for people to read.
 import unicode
 import ./analysis { Analysis }
 import ./events { Event, sensor_count }
 import ./spans { Span }
 
-// The first row is the header.
-pub fn event_rows(events: [Event]) -> List<List<Text>> {
-  var rows: List<List<Text>> = [
-    ["event", "start_ns", "duration_ns", "sensors", "prompt_hits", "delayed_hits", "follows"],
-  ]
+pub const event_columns: List<Text> = [
+  "event", "start_ns", "duration_ns", "sensors", "prompt_hits", "delayed_hits", "follows",
+]
 
+// Events are numbered from 1.
+pub fn event_number(index: Size?) -> Text {
+  if index is some(known) { "{known + 1}" } else { "" }
+}
+
+pub fn event_rows(events: [Event]) -> List<List<Text>> {
+  var rows = List<List<Text>>()
   for index, event in events {
     rows.push([
-      "{index + 1}",
+      event_number(index),
       "{event.start()}",
       "{event.end() - event.start()}",
       "{sensor_count(event.prompt)}",
       "{event.prompt.size}",
       "{event.delayed.size}",
-      if event.follows is some(earlier) { "{earlier + 1}" } else { "" },
+      event_number(event.follows),
     ])
   }
 
@@ -27,8 +32,9 @@ pub fn event_rows(events: [Event]) -> List<List<Text>> {
 
 fn event_list(events: [Event]) -> Text {
   if events.is_empty() { return "no events\n" }
-  rows = event_rows(events)
-  unicode.format_table(rows, rows[0].map(_ => unicode.Align.right))
+  var rows = event_rows(events)
+  rows.insert(0, event_columns)
+  unicode.format_table(rows, event_columns.map(_ => unicode.Align.right))
 }
 
 fn totals(lines: [(Str, Int)]) -> Text {
