@@ -1,5 +1,7 @@
 // These tests run the real main on a simulated machine.
+import random
 import server/scenarios { CommandResult, run_command, start_command, write_file }
+import ./model { World }
 
 const sensor_header = "sensor,x_m,y_m,z_m,cable_delay_ns\n"
 const usual = "--sensors sensors --busy busy --start-ns 0 --end-ns 100000"
@@ -140,5 +142,30 @@ test "lost output is an error" with scenarios {
     process = start_command("{usual} hits")
     process.close_output()
     expect process.wait_for_exit(1m) == 3
+  })
+}
+
+// Deals the lines out to between one and three files, in a random order, and returns their names.
+fn scatter(name: Str, header: Str, take lines: List<Text>, edit rng: random.Rng) -> List<Text> {
+  rng.shuffle(edit lines)
+  var files = List.filled_by(1 + rng.below(3), _ => "{header}")
+  for line in lines { files[rng.below(files.size)].add("{line}\n") }
+  for index, file in files { write_file("{name}{index}", file) }
+  List.filled_by(files.size, index => "{name}{index}")
+}
+
+test "every table matches the model, however the input is split into files" (seed: u64)
+    with scenarios {
+  var rng = random.new(seed)
+  world = World.random(edit rng)
+  with_tool(() => {
+    sensors = scatter("sensors", sensor_header, world.sensor_lines(), edit rng).join(" --sensors ")
+    busy =
+      scatter("busy", "sensor,start_ns,end_ns\n", world.busy_lines(), edit rng).join(" --busy ")
+    hits = scatter("hits", "sensor,time_ns\n", world.hit_lines(), edit rng).join(" ")
+    command = "{world.options()} --sensors {sensors} --busy {busy} {hits} --print"
+    expect run_command("{command} hits") == CommandResult { stdout: world.expected_hits() }
+    expect run_command("{command} events") == CommandResult { stdout: world.expected_events() }
+    expect run_command("{command} periods") == CommandResult { stdout: world.expected_periods() }
   })
 }

@@ -1,0 +1,216 @@
+// A slow model of the rules in README.md. It calls none of the program's code: it compares every
+// pair of hits, in floating point, and looks at the run a nanosecond at a time.
+import random
+
+data Sensor { name: Text, x: Int, y: Int, z: Int, delay: Int }
+
+// These times are as recorded.
+data Busy { sensor: Int, start: Int, end: Int }
+
+// This time is corrected. Events are numbered from 1, and 0 is none.
+data Flash { time: Int, sensor: Int, fate: Text = "", group: Int = 0, event: Int = 0 }
+
+pub data World {
+  sensors: List<Sensor>,
+  busy: List<Busy>,
+  flashes: List<Flash>,
+  end: Int,
+  min_sensors: Int,
+  min_listening: Int,
+  index_tenths: Int,
+  tolerance: Int,
+  reach: Int?,
+  echo: Int,
+  delayed: Int,
+}
+
+const start = 10
+
+// The world is small and crowded, so that ties and hits at the edge of a window are common.
+pub fn World.random(edit rng: random.Rng) -> World {
+  (count, span, min_sensors) = (3 + rng.below(5), 40 + rng.below(500), 2 + rng.below(2))
+  World {
+    sensors: List.filled_by(count, i => Sensor {
+      name: "s{i}",
+      x: rng.below(3),
+      y: rng.below(3) - 1,
+      z: -rng.below(6),
+      delay: rng.below(40) - 5,
+    }),
+    busy: List.filled_by(rng.below(12), _ => {
+      from = rng.below(span)
+      Busy { sensor: rng.below(count), start: from, end: from + rng.below(span / 4) }
+    }),
+    flashes: List.filled_by(rng.below(80), _ => Flash {
+      time: rng.below(span),
+      sensor: rng.below(count),
+    }),
+    end: span - 10,
+    min_sensors,
+    min_listening: max(min_sensors, count - rng.below(4)),
+    index_tenths: 10 + rng.below(10),
+    tolerance: rng.below(4),
+    reach: if rng.below(2) == 0 { none } else { 1 + rng.below(4) },
+    echo: rng.below(12),
+    delayed: rng.below(60),
+  }
+}
+
+pub fn World.options(self) -> Text {
+  "--start-ns {start} --end-ns {@end} --min-sensors {@min_sensors} --min-listening {@min_listening}"
+    + " --refractive-index 1.{@index_tenths - 10} --tolerance-ns {@tolerance}"
+    + " --echo-ns {@echo} --delayed-ns {@delayed}"
+    + if @reach is some(reach) { " --reach-m {reach}" } else { "" }
+}
+
+pub fn World.sensor_lines(self) -> List<Text> {
+  @sensors.map(s => "{s.name},{s.x},{s.y},{s.z},{s.delay}")
+}
+
+pub fn World.busy_lines(self) -> List<Text> {
+  @busy.map(busy => "s{busy.sensor},{busy.start},{busy.end}")
+}
+
+fn World.hit_line(self, flash: Flash) -> Text {
+  "s{flash.sensor},{flash.time + @sensors[flash.sensor].delay}"
+}
+
+pub fn World.hit_lines(self) -> List<Text> { @flashes.map(flash => @hit_line(flash)) }
+
+fn World.is_busy(self, sensor: Int, time: Int) -> Bool {
+  @busy.any(
+    busy => busy.sensor == sensor and busy.start <= time + @sensors[sensor].delay < busy.end
+  )
+}
+
+fn World.is_live(self, time: Int) -> Bool {
+  var listening = 0
+  for sensor in 0..@sensors.size {
+    if not @is_busy(sensor, time) { listening += 1 }
+  }
+
+  listening >= @min_listening
+}
+
+fn World.meters(self, a: Flash, b: Flash) -> F64 {
+  (p, q) = (@sensors[a.sensor], @sensors[b.sensor])
+  F64((p.x - q.x).pow(2) + (p.y - q.y).pow(2) + (p.z - q.z).pow(2)).sqrt()
+}
+
+fn World.is_near(self, a: Flash, b: Flash) -> Bool {
+  if @reach is some(reach) { @meters(a, b) <= F64(reach) } else { true }
+}
+
+fn World.connects(self, a: Flash, b: Flash) -> Bool {
+  travel = @meters(a, b) / (0.299792458 / (F64(@index_tenths) / 10.0))
+  a.sensor != b.sensor
+    and @is_near(a, b)
+    and F64((a.time - b.time).abs()) <= travel + F64(@tolerance)
+}
+
+// Every hit that isn't set aside starts as noise, in a group of its own.
+fn World.screened(self) -> List<Flash> {
+  var done = List<Flash>()
+  for flash in @flashes.sorted_by(each => (each.time, each.sensor)) {
+    is_echo = done.any(
+      other => other.sensor == flash.sensor
+        and other.fate != "echo"
+        and flash.time - other.time <= @echo
+    )
+    fate = if is_echo {
+      "echo"
+    } else if not (start <= flash.time < @end) {
+      "outside_run"
+    } else if @is_busy(flash.sensor, flash.time) {
+      "while_busy"
+    } else if not @is_live(flash.time) {
+      "while_blind"
+    } else {
+      "noise"
+    }
+
+    done.push(Flash { ..flash, fate, group: done.size })
+  }
+
+  done
+}
+
+fn World.event_before(self, flash: Flash, flashes: [Flash]) -> Int {
+  flashes.last_where(
+    other => other.fate == "prompt"
+      and 0 < flash.time - other.time <= @delayed
+      and @is_near(flash, other)
+  )?.event else 0
+}
+
+fn sensors_in(flashes: [Flash]) -> Int { Set.of(flashes.map(flash => flash.sensor)).size }
+
+fn World.judged(self) -> List<Flash> {
+  var all = @screened()
+  for i in 0..all.size {
+    for j in 0..i {
+      (a, b) = (all[i], all[j])
+      if a.fate != "noise" or b.fate != "noise" or not @connects(a, b) { continue }
+      for edit flash in all {
+        if flash.group == max(a.group, b.group) { flash.group = min(a.group, b.group) }
+      }
+    }
+  }
+
+  var events = 0
+  for group in 0..all.size {
+    if sensors_in(all.filter(flash => flash.group == group)) < @min_sensors { continue }
+    events += 1
+    for edit flash in all {
+      if flash.group == group { flash = Flash { ..flash, fate: "prompt", event: events } }
+    }
+  }
+
+  all.map(flash => {
+    event = @event_before(flash, all)
+    if flash.fate == "noise" and event > 0 {
+      Flash { ..flash, fate: "delayed", event }
+    } else {
+      flash
+    }
+  })
+}
+
+fn cell(event: Int) -> Text {
+  if event == 0 { "" } else { "{event}" }
+}
+
+pub fn World.expected_hits(self) -> Text {
+  var text = "sensor,time_ns,corrected_ns,fate,event\n"
+  for flash in @judged() {
+    text += "{@hit_line(flash)},{flash.time},{flash.fate},{cell(flash.event)}\n"
+  }
+
+  text
+}
+
+pub fn World.expected_events(self) -> Text {
+  all = @judged()
+  var text = "event,start_ns,duration_ns,sensors,prompt_hits,delayed_hits,follows\n"
+  for event in 1..=all.size {
+    prompt = all.filter(flash => flash.event == event and flash.fate == "prompt")
+    last = prompt.last() else break
+    delayed = all.count(flash => flash.event == event and flash.fate == "delayed")
+    text += "{event},{prompt[0].time},{last.time - prompt[0].time},{sensors_in(prompt)},"
+    text += "{prompt.size},{delayed},{cell(@event_before(prompt[0], all))}\n"
+  }
+
+  text
+}
+
+pub fn World.expected_periods(self) -> Text {
+  var text = "start_ns,end_ns,duration_ns,state\n", from = start
+  for time in start + 1..=@end {
+    if time < @end and @is_live(time) == @is_live(from) { continue }
+    state = if @is_live(from) { "live" } else { "blind" }
+    text += "{from},{time},{time - from},{state}\n"
+    from = time
+  }
+
+  text
+}
