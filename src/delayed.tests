@@ -32,3 +32,13 @@ test "a delayed hit passes over an event that's out of reach" {
   expect found.events[0].delayed == [hit(0, 900)]
   expect found.noise == [hit(0, 1200)]
 }
+
+test "a hit has to come after a prompt hit, if only by a nanosecond" {
+  found = linked([[hit(0, 0), hit(1, 0)]], [hit(2, 0), hit(3, 1)])
+  expect found.noise == [hit(2, 0)] and found.events[0].delayed == [hit(3, 1)]
+}
+
+test "if two events end together, the one with the later sensor gets the delayed hit" {
+  found = linked([[hit(2, 0), hit(3, 9)], [hit(0, 5), hit(1, 9)]], [hit(0, 900)])
+  expect found.events.map(event => event.delayed.size) == [1, 0]
+}
