@@ -2,7 +2,7 @@
 // which each step is between different sensors and is one that light can connect.
 import graph
 import ./hits { Hit, is_in_time_order }
-import ./light { Light, Position, corners }
+import ./light { Light, Position }
 
 fn are_connected(earlier: Hit, later: Hit, positions: [Position], light: Light) -> Bool {
   earlier.sensor != later.sensor
@@ -15,7 +15,7 @@ fn are_connected(earlier: Hit, later: Hit, positions: [Position], light: Light) 
 
 // For each hit, returns the index of the first hit in its group.
 fn first_in_group(hits: [Hit], positions: [Position], light: Light) -> List<Size> {
-  (low, high) = corners(positions)
+  gap_limit = light.gap_limit(positions)
   var sets = graph.UnionFind.new()
 
   // All of hits[joined_from[i]..=i] are in one group, so a hit that joins the last of them needn't
@@ -23,7 +23,7 @@ fn first_in_group(hits: [Hit], positions: [Position], light: Light) -> List<Size
   var joined_from = List<Size>()
   for at, hit in hits {
     var unseen = at
-    while unseen > 0 and light.explains_gap(low, high, hit.time - hits[unseen - 1].time) {
+    while unseen > 0 and hit.time - hits[unseen - 1].time <= gap_limit {
       other = unseen - 1
       if are_connected(hits[other], hit, positions, light) { _ = sets.union(other, at) }
       unseen = if sets.find(other) == sets.find(at) { joined_from[other] } else { other }

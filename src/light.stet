@@ -34,7 +34,7 @@ pub fn Light.reaches(self, a: Position, b: Position) -> Bool {
 }
 
 // Whether `gap` is at most light's travel time from a to b, plus the tolerance.
-pub fn Light.explains_gap(self, a: Position, b: Position, gap: Int) -> Bool {
+fn Light.explains_gap(self, a: Position, b: Position, gap: Int) -> Bool {
   if gap <= @tolerance { return true }
   travel_ns = gap - @tolerance
   if travel_ns > max_travel_ns { return false }
@@ -49,15 +49,17 @@ pub fn Light.connects(self, a: Position, b: Position, gap: Int) -> Bool {
   @reaches(a, b) and @explains_gap(a, b, gap)
 }
 
-// Returns opposite corners of the box around these positions. No two of them are farther apart.
-pub fn corners(positions: [Position]) -> (Position, Position) {
-  require positions.size > 0
+fn spread(values: [Int]) -> Int {
+  (some(low), some(high)) = (values.min(), values.max()) else return 0
+  high - low
+}
 
-  var low = positions[0], high = positions[0]
-  for p in positions {
-    low = Position { x: min(low.x, p.x), y: min(low.y, p.y), z: min(low.z, p.z) }
-    high = Position { x: max(high.x, p.x), y: max(high.y, p.y), z: max(high.z, p.z) }
-  }
-
-  (low, high)
+// No two of these positions connect across a longer gap than this.
+pub fn Light.gap_limit(self, positions: [Position]) -> Int {
+  // No straight path is longer than the three sides of the box around it.
+  var millimeters = spread(positions.map(position => position.x.units))
+    + spread(positions.map(position => position.y.units))
+    + spread(positions.map(position => position.z.units))
+  if @reach is some(reach) { millimeters = min(millimeters, reach.units) }
+  @tolerance + millimeters * @refractive_index.units / nanometers_per_ns
 }

@@ -37,11 +37,12 @@ test "the slowest light over the longest distance is still exact" {
   expect not light.connects(low, high, each(1_155_499_921, Int.max_value()))
 }
 
-test "the corners explain any gap that two sensors do" (
-  light: Light,
-  positions: [Position; 3],
-  gap: u32,
-) {
-  (low, high) = corners(positions)
-  if light.connects(positions[1], positions[2], gap) { expect light.explains_gap(low, high, gap) }
+test "nothing connects past the gap limit" (light: Light, positions: [Position; 3]) {
+  expect not light.connects(positions[1], positions[2], light.gap_limit(positions) + 1)
+}
+
+test "a reach shortens the gap limit" {
+  positions = [origin, Position { ..origin, z: 300 }]
+  expect vacuum.gap_limit(positions) == 1000
+  expect Light { ..vacuum, reach: 30 }.gap_limit(positions) == 100
 }
