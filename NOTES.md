@@ -14,6 +14,8 @@ SPEC.md is a brief, so each of these was decided here. Each changes the physics.
    cable, so both lose the cable delay. The run's start and end are times at the sensors, and each
    sensor is taken to be recorded for all of the run unless a busy period says otherwise.
 5. **Do hits in blind time make events?** No, so that events divided by live time is a fair rate.
+6. **What are the detector's real settings?** The defaults are guesses for a small detector in water.
+   A large one needs `--reach-m` and a higher `--min-sensors`.
 
 ## Rules that must always hold
 1. Each hit belongs to at most one event, and no hit goes missing from the accounts.
@@ -23,3 +25,15 @@ SPEC.md is a brief, so each of these was decided here. Each changes the physics.
 5. Splitting the input into different files, in any order, never changes the events.
 6. No event has an echo in it, or a hit from when its sensor was busy or the detector was blind.
 7. Hits that light can connect are grouped together, and no others are.
+
+## Other rules
+- An event's start, duration and sensor count come from its prompt hits alone.
+- Events are numbered by their first hits. Hits at the same time go in the order of their sensors'
+  names, which also settles which of two prompt hits is the latest.
+- A hit that's given twice counts once, and its repeat is an echo. A sensor listed twice is refused.
+- A hit that's set aside, as one from before the run is, can still have echoes.
+- A stray hit during an event, after its first hit, is delayed too.
+- A group or a delayed link can reach across blind time.
+- `--min-listening` can't be below `--min-sensors`, since no event could be seen in such live time.
+- Any bad row, such as one for an unknown sensor, stops the run before anything is printed. So does
+  a file with no header, even an empty one.
