@@ -25,8 +25,6 @@ pub fn in_time_order(take hits: List<Hit>) -> List<Hit> {
 pub proof fn reading_order_is_ignored(a: List<Hit>, b: List<Hit>) {
   require is_permutation(a, b)
   claim identical(in_time_order(a), in_time_order(b))
-
-  permutation_sorted(in_time_order(a), in_time_order(b), (x, y) => x < y)
 }
 
 pub data Sifted { kept: List<Hit> = [], dropped: List<Hit> = [] }

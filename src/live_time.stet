@@ -35,13 +35,7 @@ fn edges_in_order(busy: [SpanSet]) -> List<Edge> {
   claim result.sorted((a, b) => a.time < b.time)
 
   var edges = List<Edge>()
-  for at, one_sensor in busy {
-    invariant every time: Time {
-      total_change(edges, time) == busy[..at].count(set => set.covers(time))
-    }
-
-    edges.append(edges_of(one_sensor))
-  }
+  for one_sensor in busy { edges.append(edges_of(one_sensor)) }
 
   edges.sort_by_int(edge => edge.time)
   edges
@@ -65,6 +59,8 @@ pub fn divide_run(run: Span, busy: [SpanSet], min_listening: Int) -> Timeline {
     invariant live.spans.all(span => span.end <= now) and blind.spans.all(span => span.end <= now)
     invariant live.spans.sum(span => span.duration()) + blind.spans.sum(span => span.duration())
       == now - run.start
+
+    // Every nanosecond before `now` has been put on the right side.
     invariant every time: Time {
       is_enough = busy.size - total_change(edges, time) >= min_listening
       live.covers(time) == (run.start <= time < now and is_enough)

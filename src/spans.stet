@@ -48,8 +48,6 @@ pub fn SpanSet.of(spans: [Span]) -> SpanSet {
       set.covers(time) == ordered[..at].any(done => done.has(time))
     }
 
-    invariant at == ordered.size or set.spans.all(other => other.start <= ordered[at].start)
-
     set.push(span)
   }
 
