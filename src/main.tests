@@ -44,6 +44,40 @@ test "the report has the events, the live time and a count of every kind of hit"
   })
 }
 
+// Rows for `count` hits on sensor A, which are `step` ns apart.
+fn hits_on_a(count: Size, from: Int, step: Int) -> Text {
+  List.filled_by(count, i => "A,{from + i * step}\n").join("")
+}
+
+test "each kind of hit is counted on its own line of the report" with scenarios {
+  with_tool(() => {
+    write_file("busy", "sensor,start_ns,end_ns\nA,40000,50000\nB,61000,71000\n")
+    write_file(
+      "more",
+      [
+        "sensor,time_ns\n",
+        hits_on_a(3, 2000, 200),     // delayed
+        hits_on_a(4, 20_000, 200),   // noise
+        hits_on_a(5, 601, 1),        // echo
+        hits_on_a(6, 200_000, 200),  // outside_run
+        hits_on_a(7, 41_000, 200),   // while_busy
+        hits_on_a(8, 61_000, 200),   // while_blind
+      ].join(""),
+    )
+    expect run_command("{usual} hits more").stdout.ends_with("""
+      hits           35
+        prompt        2
+        delayed       3
+        noise         4
+        echo          5
+        outside_run   6
+        while_busy    7
+        while_blind   8
+
+      """)
+  })
+}
+
 test "each table is CSV" with scenarios {
   with_tool(() => {
     expect run_command("{usual} --print events hits").stdout
@@ -154,7 +188,7 @@ fn scatter(name: Str, header: Str, take lines: List<Text>, edit rng: random.Rng)
   List.filled_by(files.size, index => "{name}{index}")
 }
 
-test "every table matches the model, however the input is split into files" (seed: u64)
+test "every output matches the model, however the input is split into files" (seed: u64)
     with scenarios {
   var rng = random.new(seed)
   world = World.random(edit rng)
@@ -167,5 +201,10 @@ test "every table matches the model, however the input is split into files" (see
     expect run_command("{command} hits") == CommandResult { stdout: world.expected_hits() }
     expect run_command("{command} events") == CommandResult { stdout: world.expected_events() }
     expect run_command("{command} periods") == CommandResult { stdout: world.expected_periods() }
+
+    lines =
+      run_command("{command} report").stdout.lines().map(line => line.words().list().join(" "))
+    totals = world.expected_totals()
+    expect lines.last_items(totals.size) == totals
   })
 }

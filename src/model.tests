@@ -214,3 +214,25 @@ pub fn World.expected_periods(self) -> Text {
 
   text
 }
+
+// The lines of the report that follow its events, with single spaces between the words.
+pub fn World.expected_totals(self) -> List<Text> {
+  var live = 0, blind = 0
+  for time in start..@end {
+    if @is_live(time) { live += 1 } else { blind += 1 }
+  }
+
+  all = @judged()
+  var lines: List<Text> = [
+    "run time (ns) {@end - start}",
+    "live {live}",
+    "blind {blind}",
+    "",
+    "hits {@flashes.size}",
+  ]
+  for fate in ["prompt", "delayed", "noise", "echo", "outside_run", "while_busy", "while_blind"] {
+    lines.push("{fate} {all.count(flash => flash.fate == fate)}")
+  }
+
+  lines
+}
