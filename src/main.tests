@@ -94,6 +94,64 @@ test "each table is CSV" with scenarios {
   })
 }
 
+// Runs with only the required options, and returns each hit's fate. A and B are in one place, and C
+// is as far from them as light goes in a millisecond in a vacuum.
+fn default_fates(hits: Str) -> List<Text> {
+  write_file("sensors", "{sensor_header}A,0,0,0,0\nB,0,0,0,0\nC,0,0,299792.458,0\n")
+  write_file("hits", "sensor,time_ns\n{hits.replace(" ", "\n")}\n")
+  output = run_command("--sensors sensors --start-ns 0 --end-ns 2000000 --print hits hits").stdout
+  output.lines()[1..].map(line => "{line.split(',').get(3) else panic("a row has a fate")}")
+}
+
+test "each default is the one that README.md gives, to the nanosecond" with scenarios {
+  with_tool(() => {
+    // Two sensors make an event, and the tolerance is 10 ns.
+    expect default_fates("A,0 B,10") == ["prompt", "prompt"]
+    expect default_fates("A,0 B,11") == ["noise", "noise"]
+
+    // The index is 1.35, and there's no limit on the reach.
+    expect default_fates("A,0 C,1350010") == ["prompt", "prompt"]
+    expect default_fates("A,0 C,1350011") == ["noise", "noise"]
+
+    expect default_fates("A,0 A,100") == ["noise", "echo"]
+    expect default_fates("A,0 A,101") == ["noise", "noise"]
+
+    expect default_fates("A,0 B,0 A,10000") == ["prompt", "prompt", "delayed"]
+    expect default_fates("A,0 B,0 A,10001") == ["prompt", "prompt", "noise"]
+  })
+}
+
+test "--min-listening defaults to --min-sensors" with scenarios {
+  (min_sensors, blind) = each((2, "300,400,100"), (3, "200,400,200"), (4, "100,400,300"))
+  with_tool(() => {
+    write_file("sensors", "{sensor_header}A,0,0,0,0\nB,0,0,0,0\nC,0,0,0,0\nD,0,0,0,0\n")
+    write_file("busy", "sensor,start_ns,end_ns\nA,100,400\nB,200,400\nC,300,400\n")
+    periods = run_command("{usual} --min-sensors {min_sensors} --print periods hits").stdout
+    expect periods.lines().filter(line => line.ends_with("blind")) == ["{blind},blind"]
+  })
+}
+
+const example = embed "../example/"
+
+test "the example run prints what README.md shows" with scenarios {
+  with_tool(() => {
+    for (name, contents) in example { write_file(name, contents) }
+    command = "--sensors sensors.csv --busy busy.csv --start-ns 0 --end-ns 100000"
+      + " --min-listening 3 string-a.csv string-b.csv"
+    expect run_command(command).stdout.starts_with("""
+      event  start_ns  duration_ns  sensors  prompt_hits  delayed_hits  follows
+          1      1000          130        4            4             0
+          2      3300           20        2            2             1        1
+          3     80000           60        3            3             0
+
+      run time (ns)  100000
+        live          95000
+        blind          5000
+
+      """)
+  })
+}
+
 test "giving a file twice doesn't change the events" with scenarios {
   with_tool(() => {
     expect run_command("{usual} --busy busy --print events hits hits")
