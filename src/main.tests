@@ -246,10 +246,8 @@ fn scatter(name: Str, header: Str, take lines: List<Text>, edit rng: random.Rng)
   List.filled_by(files.size, index => "{name}{index}")
 }
 
-test "every output matches the model, however the input is split into files" (seed: u64)
-    with scenarios {
-  var rng = random.new(seed)
-  world = World.random(edit rng)
+// Splits the world's input into files at random, and compares every output with the model's.
+fn expect_matches_model(world: World, edit rng: random.Rng) {
   with_tool(() => {
     sensors = scatter("sensors", sensor_header, world.sensor_lines(), edit rng).join(" --sensors ")
     busy =
@@ -265,4 +263,16 @@ test "every output matches the model, however the input is split into files" (se
     totals = world.expected_totals()
     expect lines.last_items(totals.size) == totals
   })
+}
+
+test "a small, crowded run matches the model, however it's split" (seed: u64) with scenarios {
+  var rng = random.new(seed)
+  world = World.crowded(edit rng)
+  expect_matches_model(world, edit rng)
+}
+
+test "a wide detector's run matches the model, however it's split" (seed: u64) with scenarios {
+  var rng = random.new(seed)
+  world = World.wide(edit rng)
+  expect_matches_model(world, edit rng)
 }

@@ -2,6 +2,7 @@
 // pair of hits, in floating point, and looks at the run a nanosecond at a time.
 import random
 
+// Every length is in millimeters.
 data Sensor { name: Text, x: Int, y: Int, z: Int, delay: Int }
 
 // These times are as recorded.
@@ -17,7 +18,7 @@ pub data World {
   end: Int,
   min_sensors: Int,
   min_listening: Int,
-  index_tenths: Int,
+  index_millionths: Int,
   tolerance: Int,
   reach: Int?,
   echo: Int,
@@ -27,14 +28,14 @@ pub data World {
 const start = 10
 
 // The world is small and crowded, so that ties and hits at the edge of a window are common.
-pub fn World.random(edit rng: random.Rng) -> World {
+pub fn World.crowded(edit rng: random.Rng) -> World {
   (count, span, min_sensors) = (3 + rng.below(5), 40 + rng.below(500), 2 + rng.below(2))
   World {
     sensors: List.filled_by(count, i => Sensor {
       name: "s{i}",
-      x: rng.below(3),
-      y: rng.below(3) - 1,
-      z: -rng.below(6),
+      x: 1000 * rng.below(3),
+      y: 1000 * (rng.below(3) - 1),
+      z: -1000 * rng.below(6),
       delay: rng.below(40) - 5,
     }),
     busy: List.filled_by(rng.below(12), _ => {
@@ -48,23 +49,76 @@ pub fn World.random(edit rng: random.Rng) -> World {
     end: span - 10,
     min_sensors,
     min_listening: max(min_sensors, count - rng.below(4)),
-    index_tenths: 10 + rng.below(10),
+    index_millionths: 100_000 * (10 + rng.below(10)),
     tolerance: rng.below(4),
-    reach: if rng.below(2) == 0 { none } else { 1 + rng.below(4) },
+    reach: if rng.below(2) == 0 { none } else { 1000 * (1 + rng.below(4)) },
     echo: rng.below(12),
     delayed: rng.below(60),
   }
 }
 
+// Up to 40 sensors, anywhere in the range of coordinates. They fill a box of up to 300 m a side,
+// which is often flat or a single string, where light takes the longest that the box allows.
+fn wide_detector(edit rng: random.Rng) -> List<Sensor> {
+  corner = List.filled_by(3, _ => rng.below(19_000_000_000) - 10_000_000_000)
+  sides = List.filled_by(3, _ => if rng.below(2) == 0 { 1 } else { 1 + rng.below(300_000) })
+  List.filled_by(3 + rng.below(38), i => Sensor {
+    name: "s{i}",
+    x: corner[0] + rng.below(sides[0]),
+    y: corner[1] + rng.below(sides[1]),
+    z: corner[2] + rng.below(sides[2]),
+    delay: rng.below(3000) - 500,
+  })
+}
+
+// Half of this world's hits are on the last nanosecond that connects to the hit before, or the
+// next.
+pub fn World.wide(edit rng: random.Rng) -> World {
+  (sensors, span, min_sensors) = (wide_detector(edit rng), 500 + rng.below(8000), 2 + rng.below(4))
+  var world = World {
+    sensors,
+    busy: List.filled_by(rng.below(8), _ => {
+      from = rng.below(span)
+      Busy { sensor: rng.below(sensors.size), start: from, end: from + rng.below(span / 4) }
+    }),
+    flashes: [],
+    end: span - 10,
+    min_sensors,
+    min_listening: max(min_sensors, sensors.size - rng.below(4)),
+    index_millionths: 1_000_000 + rng.below(1_000_000),
+    tolerance: rng.below(20),
+    reach: if rng.below(2) == 0 { none } else { rng.below(150_000) },
+    echo: rng.below(100),
+    delayed: rng.below(1000),
+  }
+
+  for _ in 0..rng.below(60) {
+    var flash = Flash { time: rng.below(span), sensor: rng.below(sensors.size) }
+    if world.flashes.last() is some(before) and rng.below(2) == 0 {
+      travel = world.travel_ns(before, flash).floor().to_int() else panic("the box is small")
+      flash.time = before.time + travel + world.tolerance + rng.below(2)
+    }
+
+    world.flashes.push(flash)
+  }
+
+  world
+}
+
+fn decimal(units: Int, places: Size) -> Text {
+  (sign, one) = (if units < 0 { "-" } else { "" }, 10.pow(places))
+  "{sign}{units.abs() / one}.{(units.abs() % one).zero_pad(places)}"
+}
+
 pub fn World.options(self) -> Text {
   "--start-ns {start} --end-ns {@end} --min-sensors {@min_sensors} --min-listening {@min_listening}"
-    + " --refractive-index 1.{@index_tenths - 10} --tolerance-ns {@tolerance}"
+    + " --refractive-index {decimal(@index_millionths, 6)} --tolerance-ns {@tolerance}"
     + " --echo-ns {@echo} --delayed-ns {@delayed}"
-    + if @reach is some(reach) { " --reach-m {reach}" } else { "" }
+    + if @reach is some(reach) { " --reach-m {decimal(reach, 3)}" } else { "" }
 }
 
 pub fn World.sensor_lines(self) -> List<Text> {
-  @sensors.map(s => "{s.name},{s.x},{s.y},{s.z},{s.delay}")
+  @sensors.map(s => "{s.name},{decimal(s.x, 3)},{decimal(s.y, 3)},{decimal(s.z, 3)},{s.delay}")
 }
 
 pub fn World.busy_lines(self) -> List<Text> {
@@ -92,26 +146,29 @@ fn World.is_live(self, time: Int) -> Bool {
   listening >= @min_listening
 }
 
-fn World.meters(self, a: Flash, b: Flash) -> F64 {
+fn World.millimeters(self, a: Flash, b: Flash) -> F64 {
   (p, q) = (@sensors[a.sensor], @sensors[b.sensor])
   F64((p.x - q.x).pow(2) + (p.y - q.y).pow(2) + (p.z - q.z).pow(2)).sqrt()
 }
 
 fn World.is_near(self, a: Flash, b: Flash) -> Bool {
-  if @reach is some(reach) { @meters(a, b) <= F64(reach) } else { true }
+  if @reach is some(reach) { @millimeters(a, b) <= F64(reach) } else { true }
+}
+
+fn World.travel_ns(self, a: Flash, b: Flash) -> F64 {
+  @millimeters(a, b) / (299.792458 / (F64(@index_millionths) / 1_000_000.0))
 }
 
 fn World.connects(self, a: Flash, b: Flash) -> Bool {
-  travel = @meters(a, b) / (0.299792458 / (F64(@index_tenths) / 10.0))
   a.sensor != b.sensor
     and @is_near(a, b)
-    and F64((a.time - b.time).abs()) <= travel + F64(@tolerance)
+    and F64((a.time - b.time).abs()) <= @travel_ns(a, b) + F64(@tolerance)
 }
 
 // Every hit that isn't set aside starts as noise, in a group of its own.
 fn World.screened(self) -> List<Flash> {
   var done = List<Flash>()
-  for flash in @flashes.sorted_by(each => (each.time, each.sensor)) {
+  for flash in @flashes.sorted_by(each => (each.time, @sensors[each.sensor].name[..])) {
     is_echo = done.any(
       other => other.sensor == flash.sensor
         and other.fate != "echo"
