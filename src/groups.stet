@@ -1,10 +1,15 @@
 // Sorts hits into groups. Two hits share a group if a chain of hits leads from one to the other, in
 // which each step is between different sensors and is one that light can connect.
+part proofs/groups
+
 import graph
+import ./chains { are_chained, are_linked, group_around }
 import ./hits { Hit, is_in_time_order }
 import ./light { Light, Position }
 
 fn are_connected(earlier: Hit, later: Hit, positions: [Position], light: Light) -> Bool {
+  claim if earlier.time <= later.time { result == are_linked(earlier, later, positions, light) }
+
   earlier.sensor != later.sensor
     and light.connects(
       positions[earlier.sensor],
@@ -15,22 +20,67 @@ fn are_connected(earlier: Hit, later: Hit, positions: [Position], light: Light) 
 
 // For each hit, returns the index of the first hit in its group.
 fn first_in_group(hits: [Hit], positions: [Position], light: Light) -> List<Size> {
+  proved require is_in_time_order(hits)
+  claim result.size == hits.size
+  claim every i, first in result {
+    first <= i
+      and result[first] == first
+      and are_chained(hits[first], hits[i], hits, positions, light)
+  }
+
+  claim every j in 0..hits.size {
+    every i in 0..j {
+      if are_linked(hits[i], hits[j], positions, light) { result[i] == result[j] }
+    }
+  }
+
   gap_limit = light.gap_limit(positions)
+  prove every j in 0..hits.size {
+    every i in 0..j {
+      if are_linked(hits[i], hits[j], positions, light) { hits[j].time - hits[i].time <= gap_limit }
+    }
+  }
+
   var sets = graph.UnionFind.new()
+  prove every hit in hits { are_chained(hit, hit, hits, positions, light) } by {
+    chains.chained_to_itself(hit, hits, positions, light)
+  }
 
   // All of hits[joined_from[i]..=i] are in one group, so a hit that joins the last of them needn't
   // be compared with the rest. Without this, a bright event would take quadratic time.
   var joined_from = List<Size>()
   for at, hit in hits {
+    invariant joined_from.size == at and are_runs(joined_from, sets)
+    invariant are_all_chained(sets, hits, positions, light)
+    invariant every j in 0..at { has_links(sets, j, 0, hits, positions, light) }
+
     var unseen = at
     while unseen > 0 and hit.time - hits[unseen - 1].time <= gap_limit {
+      invariant 0 <= unseen <= at and are_runs(joined_from, sets)
+      invariant are_all_chained(sets, hits, positions, light)
+      invariant every j in 0..at { has_links(sets, j, 0, hits, positions, light) }
+      invariant has_links(sets, at, unseen, hits, positions, light)
+
       other = unseen - 1
-      if are_connected(hits[other], hit, positions, light) { _ = sets.union(other, at) }
+      if are_connected(hits[other], hit, positions, light) {
+        spec before = sets
+        _ = sets.union(other, at)
+        proof union_keeps_chains(before, sets, other, at, hits, positions, light)
+      }
+
       unseen = if sets.find(other) == sets.find(at) { joined_from[other] } else { other }
     }
 
+    prove has_links(sets, at, 0, hits, positions, light)
+    spec merged = sets
     var first = at
-    while first > 0 and sets.find(first - 1) == sets.find(at) { first = joined_from[first - 1] }
+    while first > 0 and sets.find(first - 1) == sets.find(at) {
+      invariant every k: Int { sets.smallest_in_set(k) == merged.smallest_in_set(k) }
+      invariant 0 <= first <= at and every k in first..at { are_joined(merged, k, at) }
+
+      first = joined_from[first - 1]
+    }
+
     joined_from.push(first)
   }
 
@@ -39,15 +89,47 @@ fn first_in_group(hits: [Hit], positions: [Position], light: Light) -> List<Size
 
 // Each group is in time order, and the groups are in the order of their first hits.
 pub fn group_hits(hits: [Hit], positions: [Position], light: Light) -> List<List<Hit>> {
-  proved require is_in_time_order(hits)
+  proved require hits.strictly_sorted((a, b) => a < b)
   claim every hit: Hit {
     result.sum(group => group.count_of(hit)) == hits.count_of(hit)
   }
 
+  // A group has all the hits that are chained to any one of its own, and no others.
+  claim every group in result {
+    group.size > 0 and every hit in group { group == group_around(hit, hits, positions, light) }
+  }
+
+  claim every j in 0..result.size {
+    every i in 0..j { result[i][0] < result[j][0] }
+  }
+
   firsts = first_in_group(hits, positions, light)
+  proof firsts_match_chains(firsts, hits, positions, light)
+
   var groups = List<List<Hit>>(), group_of = List<Size>()
+  spec var leaders = List<Int>()  // The index of each group's first hit.
   for at, hit in hits {
+    invariant group_of.size == at and leaders.size == groups.size
+    invariant every i, index in group_of { index < leaders.size and leaders[index] == firsts[i] }
+    invariant every j in 0..leaders.size {
+      every i in 0..j { leaders[i] < leaders[j] }
+    }
+
+    invariant every index, leader in leaders {
+      0 <= leader < at
+        and firsts[leader] == leader
+        and groups[index].size > 0
+        and groups[index][0] == hits[leader]
+    }
+
+    invariant every index, leader in leaders {
+      groups[index]
+        == hits[..at].filter(other => are_chained(hits[leader], other, hits, positions, light))
+    }
+
     if firsts[at] == at {
+      prove hits[..at].filter(other => are_chained(hit, other, hits, positions, light)) == []
+      spec leaders = leaders + [at]
       group_of.push(groups.size)
       groups.push([hit])
     } else {
@@ -55,6 +137,13 @@ pub fn group_hits(hits: [Hit], positions: [Position], light: Light) -> List<List
       group_of.push(group)
       groups[group].push(hit)
     }
+  }
+
+  prove every group in groups { group == group_around(group[0], hits, positions, light) }
+  prove every group in groups {
+    every hit in group { group == group_around(hit, hits, positions, light) }
+  } by {
+    chains.one_group_around(group[0], hit, hits, positions, light)
   }
 
   groups

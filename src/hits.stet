@@ -36,7 +36,7 @@ pub spec fn is_echo_of(hit: Hit, source: Hit, window: Int) -> Bool {
 // Drops each hit that comes within `window` of its sensor's last kept hit. An echo doesn't restart
 // the window, or a noisy sensor could be silenced for good.
 pub fn remove_echoes(hits: [Hit], window: Window) -> Sifted {
-  proved require is_in_time_order(hits)
+  proved require hits.sorted((a, b) => a < b)
   claim every hit: Hit {
     result.kept.count_of(hit) + result.dropped.count_of(hit) == hits.count_of(hit)
   }
@@ -50,12 +50,12 @@ pub fn remove_echoes(hits: [Hit], window: Window) -> Sifted {
   }
 
   claim every hit: Hit { result.kept.count_of(hit) <= 1 }
-  claim is_in_time_order(result.kept)
+  claim result.kept.strictly_sorted((a, b) => a < b)
 
   var sifted = Sifted {}, last_kept = Map<Size, Time>()
   for at, hit in hits {
     invariant every kept in sifted.kept {
-      every later in at..hits.size { kept.time <= hits[later].time }
+      every later in at..hits.size { kept <= hits[later] }
     }
 
     invariant every sensor, time in last_kept { sifted.kept.has(Hit { time, sensor }) }
@@ -80,7 +80,7 @@ pub fn sift(hits: [Hit], should_keep: pure fn(Hit) -> Bool) -> Sifted {
   }
 
   claim every hit in result.kept { should_keep(hit) }
-  claim if is_in_time_order(hits) { is_in_time_order(result.kept) }
+  claim if hits.strictly_sorted((a, b) => a < b) { result.kept.strictly_sorted((a, b) => a < b) }
 
   Sifted { kept: hits.filter(should_keep), dropped: hits.filter(hit => not should_keep(hit)) }
 }

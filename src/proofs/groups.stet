@@ -1,0 +1,126 @@
+// Why the grouping's shortcuts miss no link, and join nothing that isn't chained.
+part of groups
+
+spec fn are_joined(sets: graph.UnionFind, i: Int, j: Int) -> Bool {
+  sets.smallest_in_set(i) == sets.smallest_in_set(j)
+}
+
+spec fn are_runs(joined_from: [Size], sets: graph.UnionFind) -> Bool {
+  every i, from in joined_from {
+    from <= i and every k in from..i { are_joined(sets, k, i) }
+  }
+}
+
+// Each hit is chained to the first of its set.
+spec fn are_all_chained(
+  sets: graph.UnionFind,
+  hits: [Hit],
+  positions: [Position],
+  light: Light,
+) -> Bool {
+  every k in 0..hits.size {
+    first = sets.smallest_in_set(k)
+    0 <= first <= k
+      and sets.smallest_in_set(first) == first
+      and are_chained(hits[first], hits[k], hits, positions, light)
+  }
+}
+
+// hits[at] is in one set with each of hits[from..at] that it's linked to.
+spec fn has_links(
+  sets: graph.UnionFind,
+  at: Int,
+  from: Int,
+  hits: [Hit],
+  positions: [Position],
+  light: Light,
+) -> Bool {
+  0 <= from and at < hits.size and every i in from..at {
+    if are_linked(hits[i], hits[at], positions, light) { are_joined(sets, i, at) }
+  }
+}
+
+proof fn union_keeps_chains(
+  before: graph.UnionFind,
+  after: graph.UnionFind,
+  a: Int,
+  b: Int,
+  hits: [Hit],
+  positions: [Position],
+  light: Light,
+) {
+  require 0 <= a < b < hits.size, are_linked(hits[a], hits[b], positions, light)
+  require are_all_chained(before, hits, positions, light)
+  require every k in 0..hits.size {
+    after.smallest_in_set(k)
+      == if are_joined(before, k, a) or are_joined(before, k, b) {
+        min(before.smallest_in_set(a), before.smallest_in_set(b))
+      } else {
+        before.smallest_in_set(k)
+      }
+  }
+
+  claim are_all_chained(after, hits, positions, light)
+
+  (first_a, first_b) = (hits[before.smallest_in_set(a)], hits[before.smallest_in_set(b)])
+  chains.a_link_is_a_chain(hits[a], hits[b], hits, positions, light)
+  chains.chains_join(first_a, hits[a], hits[b], hits, positions, light)
+  chains.chains_reverse(first_b, hits[b], hits, positions, light)
+  chains.chains_join(first_a, hits[b], first_b, hits, positions, light)
+  chains.chains_reverse(first_a, first_b, hits, positions, light)
+  prove every k in 0..hits.size {
+    are_chained(hits[after.smallest_in_set(k)], hits[k], hits, positions, light)
+  } by {
+    if are_joined(before, k, a) {
+      chains.chains_join(first_b, first_a, hits[k], hits, positions, light)
+    }
+
+    if are_joined(before, k, b) {
+      chains.chains_join(first_a, first_b, hits[k], hits, positions, light)
+    }
+  }
+}
+
+proof fn firsts_match_chains(firsts: [Size], hits: [Hit], positions: [Position], light: Light) {
+  require firsts.size == hits.size, hits.all_distinct(hit => hit)
+  require every i, first in firsts {
+    first <= i and are_chained(hits[first], hits[i], hits, positions, light)
+  }
+
+  require every j in 0..hits.size {
+    every i in 0..j {
+      if are_linked(hits[i], hits[j], positions, light) { firsts[i] == firsts[j] }
+    }
+  }
+
+  claim every i in 0..hits.size {
+    every j in 0..hits.size {
+      are_chained(hits[i], hits[j], hits, positions, light) == (firsts[i] == firsts[j])
+    }
+  }
+
+  prove every i in 0..hits.size {
+    every j in 0..hits.size {
+      if firsts[i] == firsts[j] { are_chained(hits[i], hits[j], hits, positions, light) }
+    }
+  } by {
+    chains.chains_reverse(hits[firsts[i]], hits[i], hits, positions, light)
+    chains.chains_join(hits[i], hits[firsts[i]], hits[j], hits, positions, light)
+  }
+
+  prove every i in 0..hits.size {
+    every j in 0..hits.size {
+      if are_linked(hits[i], hits[j], positions, light) { firsts[i] == firsts[j] }
+    }
+  } by {
+    chains.links_go_both_ways(hits[i], hits[j], positions, light)
+  }
+
+  prove every i in 0..hits.size {
+    every j in 0..hits.size {
+      if are_chained(hits[i], hits[j], hits, positions, light) { firsts[i] == firsts[j] }
+    }
+  } by {
+    chains.chains_keep_labels(firsts, i, j, hits, positions, light)
+  }
+}
