@@ -1,22 +1,13 @@
 // The whole analysis of a run, from its hits to its events.
 import ./delayed { link_delayed }
 import ./detector { Sensor }
-import ./events { Event, MinSensors, appearances, select_events }
+import ./events { Event, appearances, select_events }
 import ./groups { group_hits }
-import ./hits { Hit, is_echo_of, remove_echoes, sift }
-import ./light { Light }
-import ./live_time { Timeline, divide_run }
-import ./spans { Span, SpanSet }
-import ./times { Time, Window }
-
-pub data Settings {
-  run: Span,
-  light: Light,
-  min_sensors: MinSensors,
-  min_listening: Int,
-  echo_window: Window,
-  delayed_window: Window,
-}
+import ./hits { Hit, is_echo_of, without_echoes }
+import ./live_time { Timeline }
+import ./run_settings { Settings }
+import ./screening { is_live, screen, screened_as }
+import ./times { Time }
 
 // A hit that's in no event is in the first of the other lists that applies to it.
 pub data Analysis {
@@ -36,11 +27,6 @@ spec fn Analysis.count_of(self, hit: Hit) -> Int {
     + @while_busy.count_of(hit)
     + @while_blind.count_of(hit)
     + @noise.count_of(hit)
-}
-
-spec fn is_live(time: Time, sensors: [Sensor], settings: Settings) -> Bool {
-  settings.run.start <= time < settings.run.end
-    and sensors.size - sensors.count(sensor => sensor.is_busy(time)) >= settings.min_listening
 }
 
 pub fn analyze(hits: [Hit], sensors: [Sensor], settings: Settings) -> Analysis uses nothing {
@@ -83,26 +69,34 @@ pub fn analyze(hits: [Hit], sensors: [Sensor], settings: Settings) -> Analysis u
     }
   }
 
+  // A hit is set aside just when a rule says so, and is filed under that rule.
+  claim every hit: Hit {
+    result.echoes.count_of(hit)
+      == hits.count_of(hit) - without_echoes(hits, settings.echo_window).count_of(hit)
+  }
+
+  claim result.outside_run == screened_as(:outside_run, hits, sensors, settings)
+  claim result.while_busy == screened_as(:while_busy, hits, sensors, settings)
+  claim result.while_blind == screened_as(:while_blind, hits, sensors, settings)
+
+  // No good hit is set aside.
+  spec usable = screened_as(:usable, hits, sensors, settings)
+  claim every hit: Hit {
+    appearances(hit, result.events) + result.noise.count_of(hit) == usable.count_of(hit)
+  }
+
+  screened = screen(hits, sensors, settings)
   positions = sensors.map(sensor => sensor.position)
-  busy = sensors.map(sensor => SpanSet.of(sensor.busy))
-  timeline = divide_run(settings.run, busy, settings.min_listening)
-
-  // Echoes go first, because a hit that's dropped for another reason still has them.
-  real = remove_echoes(hits, settings.echo_window)
-  in_run = sift(real.kept, hit => settings.run.has(hit.time))
-  heard = sift(in_run.kept, hit => not busy[hit.sensor].has(hit.time))
-  live = sift(heard.kept, hit => timeline.live.has(hit.time))
-
-  groups = group_hits(live.kept, positions, settings.light)
+  groups = group_hits(screened.usable, positions, settings.light)
   selected = select_events(groups, settings.min_sensors)
   found = link_delayed(selected, positions, settings.light, settings.delayed_window)
   Analysis {
-    timeline,
+    timeline: screened.timeline,
     events: found.events,
-    echoes: real.dropped,
-    outside_run: in_run.dropped,
-    while_busy: heard.dropped,
-    while_blind: live.dropped,
+    echoes: screened.echoes,
+    outside_run: screened.outside_run,
+    while_busy: screened.while_busy,
+    while_blind: screened.while_blind,
     noise: found.noise,
   }
 }

@@ -29,7 +29,21 @@ pub spec fn Found.count_of(self, hit: Hit) -> Int {
   appearances(hit, @events) + @noise.count_of(hit)
 }
 
+// Each sensor that has one of these hits, once.
+pub spec fn sensors_in(hits: [Hit]) -> [Size] {
+  claim result.all_distinct(sensor => sensor)
+  claim every hit in hits { result.has(hit.sensor) }
+  claim every sensor in result {
+    any hit in hits { hit.sensor == sensor }
+  }
+
+  last = hits.last() else return []
+  before = sensors_in(hits[..hits.size - 1])
+  if before.has(last.sensor) { before } else { before + [last.sensor] }
+}
+
 pub fn sensor_count(hits: [Hit]) -> Size {
+  claim result == sensors_in(hits).size
   claim if result >= 2 {
     any a in hits {
       any b in hits { a.sensor != b.sensor }
@@ -39,12 +53,16 @@ pub fn sensor_count(hits: [Hit]) -> Size {
   var sensors = hits.map(hit => hit.sensor)
   sensors.sort()
   sensors.dedup()
+  proof pigeonhole(sensors, sensor => sensor, sensors_in(hits))
+  proof pigeonhole(sensors_in(hits), sensor => sensor, sensors)
   sensors.size
 }
 
 // A group is an event if enough different sensors are in it.
 pub fn select_events(take groups: List<List<Hit>>, min_sensors: MinSensors) -> Found {
-  claim every event in result.events { event.has_two_sensors() }
+  claim result.events.map(event => event.prompt)
+    == (old groups).filter(group => sensors_in(group).size >= min_sensors)
+  claim every event in result.events { event.has_two_sensors() and event.delayed.is_empty() }
   claim every hit: Hit {
     result.count_of(hit) == (old groups).sum(group => group.count_of(hit))
   }

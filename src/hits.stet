@@ -33,10 +33,19 @@ pub spec fn is_echo_of(hit: Hit, source: Hit, window: Int) -> Bool {
   hit.sensor == source.sensor and 0 <= hit.time - source.time <= window
 }
 
+// The hits that aren't echoes of an earlier one, which itself isn't an echo.
+pub spec fn without_echoes(hits: [Hit], window: Int) -> [Hit] {
+  last = hits.last() else return []
+  before = without_echoes(hits[..hits.size - 1], window)
+  if before.any(source => is_echo_of(last, source, window)) { before } else { before + [last] }
+}
+
 // Drops each hit that comes within `window` of its sensor's last kept hit. An echo doesn't restart
 // the window, or a noisy sensor could be silenced for good.
 pub fn remove_echoes(hits: [Hit], window: Window) -> Sifted {
   proved require hits.sorted((a, b) => a < b)
+  claim result.kept == without_echoes(hits, window)
+  claim every hit in result.kept { hits.has(hit) }
   claim every hit: Hit {
     result.kept.count_of(hit) + result.dropped.count_of(hit) == hits.count_of(hit)
   }
@@ -54,6 +63,7 @@ pub fn remove_echoes(hits: [Hit], window: Window) -> Sifted {
 
   var sifted = Sifted {}, last_kept = Map<Size, Time>()
   for at, hit in hits {
+    invariant sifted.kept == without_echoes(hits[..at], window)
     invariant every kept in sifted.kept {
       every later in at..hits.size { kept <= hits[later] }
     }
@@ -79,6 +89,8 @@ pub fn sift(hits: [Hit], should_keep: pure fn(Hit) -> Bool) -> Sifted {
     result.kept.count_of(hit) + result.dropped.count_of(hit) == hits.count_of(hit)
   }
 
+  claim result.kept == hits.filter(should_keep)
+  claim result.dropped == hits.filter(hit => not should_keep(hit))
   claim every hit in result.kept { should_keep(hit) }
   claim if hits.strictly_sorted((a, b) => a < b) { result.kept.strictly_sorted((a, b) => a < b) }
 

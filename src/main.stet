@@ -2,11 +2,12 @@
 import cli
 import io
 import system
-import ./analysis { Settings, analyze }
+import ./analysis { analyze }
 import ./events { MinSensors }
 import ./input { read_input }
 import ./light { Distance, Light, RefractiveIndex }
 import ./report { report }
+import ./run_settings { Settings }
 import ./spans { Span }
 import ./tables
 import ./times { Timestamp, Window }
