@@ -1,9 +1,13 @@
 // The whole analysis of a run, from its hits to its events.
+part proofs/analysis
+
+import ./chains { group_around }
 import ./delayed { link_delayed }
 import ./detector { Sensor }
-import ./events { Event, appearances, select_events }
+import ./events { Event, appearances, select_events, sensors_in }
 import ./groups { group_hits }
 import ./hits { Hit, is_echo_of, without_echoes }
+import ./light { Position }
 import ./live_time { Timeline }
 import ./run_settings { Settings }
 import ./screening { is_live, screen, screened_as }
@@ -85,11 +89,35 @@ pub fn analyze(hits: [Hit], sensors: [Sensor], settings: Settings) -> Analysis u
     appearances(hit, result.events) + result.noise.count_of(hit) == usable.count_of(hit)
   }
 
+  // An event's prompt hits are all that light connects to any one of them, and no others.
+  spec places = sensors.map(sensor => sensor.position)
+  claim every event in result.events {
+    sensors_in(event.prompt).size >= settings.min_sensors and every hit in event.prompt {
+      event.prompt == group_around(hit, usable, places, settings.light)
+    }
+  }
+
+  // No event is missed.
+  claim every hit in usable {
+    if sensors_in(group_around(hit, usable, places, settings.light)).size >= settings.min_sensors {
+      any event in result.events { event.prompt.has(hit) }
+    }
+  }
+
+  // Events are in the order of their first hits.
+  claim every j in 0..result.events.size {
+    every i in 0..j { result.events[i].prompt[0] < result.events[j].prompt[0] }
+  }
+
   screened = screen(hits, sensors, settings)
   positions = sensors.map(sensor => sensor.position)
   groups = group_hits(screened.usable, positions, settings.light)
+  spec all_groups = groups
   selected = select_events(groups, settings.min_sensors)
   found = link_delayed(selected, positions, settings.light, settings.delayed_window)
+  prove positions == places and screened.usable == usable
+  proof events_are_large_groups(found.events, all_groups, usable, places, settings)
+
   Analysis {
     timeline: screened.timeline,
     events: found.events,

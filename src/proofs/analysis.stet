@@ -1,0 +1,53 @@
+// How the stages' claims add up to the claims on the whole analysis.
+part of analysis
+
+proof fn events_are_large_groups(
+  events: [Event],
+  groups: [List<Hit>],
+  usable: [Hit],
+  places: [Position],
+  settings: Settings,
+) {
+  require every hit: Hit {
+    groups.sum(group => group.count_of(hit)) == usable.count_of(hit)
+  }
+
+  require every group in groups {
+    group.size > 0
+      and every hit in group { group == group_around(hit, usable, places, settings.light) }
+  }
+
+  require every j in 0..groups.size {
+    every i in 0..j { groups[i][0] < groups[j][0] }
+  }
+
+  require events.map(event => event.prompt)
+    == groups.filter(group => sensors_in(group).size >= settings.min_sensors)
+
+  claim every event in events {
+    sensors_in(event.prompt).size >= settings.min_sensors and every hit in event.prompt {
+      event.prompt == group_around(hit, usable, places, settings.light)
+    }
+  }
+
+  claim every hit in usable {
+    if sensors_in(group_around(hit, usable, places, settings.light)).size >= settings.min_sensors {
+      any event in events { event.prompt.has(hit) }
+    }
+  }
+
+  claim every j in 0..events.size {
+    every i in 0..j { events[i].prompt[0] < events[j].prompt[0] }
+  }
+
+  prove every event in events { groups.has(event.prompt) }
+  prove every hit in usable {
+    any group in groups { group.has(hit) }
+  }
+
+  prove every group in groups {
+    if sensors_in(group).size >= settings.min_sensors {
+      any event in events { event.prompt == group }
+    }
+  }
+}
