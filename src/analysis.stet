@@ -2,7 +2,7 @@
 part proofs/analysis
 
 import ./chains { group_around }
-import ./delayed { link_delayed }
+import ./delayed { are_links_right, link_delayed }
 import ./detector { Sensor }
 import ./events { Event, appearances, select_events, sensors_in }
 import ./groups { group_hits }
@@ -108,6 +108,11 @@ pub fn analyze(hits: [Hit], sensors: [Sensor], settings: Settings) -> Analysis u
   claim every j in 0..result.events.size {
     every i in 0..j { result.events[i].prompt[0] < result.events[j].prompt[0] }
   }
+
+  // Each delayed flash goes to the event before it, and none is left in the noise.
+  claim are_links_right(
+    result.events, result.noise, places, settings.light, settings.delayed_window,
+  )
 
   screened = screen(hits, sensors, settings)
   positions = sensors.map(sensor => sensor.position)

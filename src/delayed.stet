@@ -4,13 +4,99 @@ import ./hits { Hit }
 import ./light { Light, Position }
 import ./times { Window }
 
+// `flash` comes after `source`, by no more than `window`, and is within its reach.
+pub spec fn is_delayed_from(
+  flash: Hit,
+  source: Hit,
+  positions: [Position],
+  light: Light,
+  window: Window,
+) -> Bool {
+  0 < flash.time - source.time <= window
+    and source.sensor < positions.size
+    and flash.sensor < positions.size
+    and light.is_in_reach(positions[source.sensor], positions[flash.sensor])
+}
+
+// `link` is the event with the latest prompt hit that `flash` is delayed from, or none if there's
+// no such hit. `prompts` has each event's prompt hits.
+pub spec fn is_right_link(
+  link: Size?,
+  flash: Hit,
+  prompts: [List<Hit>],
+  positions: [Position],
+  light: Light,
+  window: Window,
+) -> Bool {
+  opaque
+  if link is some(index) {
+    index < prompts.size and any source in prompts[index] {
+      is_delayed_from(flash, source, positions, light, window) and every prompt in prompts {
+        every other in prompt {
+          other <= source or not is_delayed_from(flash, other, positions, light, window)
+        }
+      }
+    }
+  } else {
+    every prompt in prompts {
+      every source in prompt { not is_delayed_from(flash, source, positions, light, window) }
+    }
+  }
+}
+
+pub spec fn are_links_right(
+  events: [Event],
+  noise: [Hit],
+  positions: [Position],
+  light: Light,
+  window: Window,
+) -> Bool {
+  prompts = events.map(event => event.prompt)
+  (every hit in noise { is_right_link(none, hit, prompts, positions, light, window) })
+    and every index, event in events {
+      event.prompt.size > 0
+        and is_right_link(event.follows, event.prompt[0], prompts, positions, light, window)
+        and every hit in event.delayed {
+          is_right_link(Size.of(index), hit, prompts, positions, light, window)
+        }
+    }
+}
+
 data PromptHit { hit: Hit, event: Size }
+
+spec fn lists_all(all: [PromptHit], prompts: [List<Hit>]) -> Bool {
+  (every each in all {
+    each.event < prompts.size and prompts[each.event].has(each.hit)
+  })
+    and every prompt in prompts {
+      every hit in prompt {
+        any each in all { each.hit == hit }
+      }
+    }
+}
 
 // Every event's prompt hits, in time order.
 fn prompt_hits(events: [Event]) -> List<PromptHit> {
+  claim lists_all(result, events.map(event => event.prompt))
+  claim result.sorted((a, b) => a.hit < b.hit)
+
   var all = List<PromptHit>()
   for index, event in events {
-    for hit in event.prompt { all.push(PromptHit { hit, event: index }) }
+    invariant every each in all {
+      each.event < events.size and events[each.event].prompt.has(each.hit)
+    }
+
+    invariant every i in 0..index {
+      every hit in events[i].prompt { all.has(PromptHit { hit, event: i }) }
+    }
+
+    spec before = all
+    for at, hit in event.prompt {
+      invariant all
+        == before + event.prompt[..at].map(done => PromptHit { hit: done, event: index })
+
+      all.push(PromptHit { hit, event: index })
+    }
   }
 
   all.sort_by(prompt => prompt.hit)
@@ -26,8 +112,19 @@ fn event_before(
   light: Light,
   window: Window,
 ) -> Size? {
+  proved require prompts.sorted((a, b) => a.hit < b.hit)
+  claim every sources: List<List<Hit>> {
+    if lists_all(prompts, sources) {
+      is_right_link(result, flash, sources, positions, light, window)
+    }
+  }
+
   earlier = prompts[..prompts.partition_point(prompt => prompt.hit.time < flash.time)]
-  for prompt in reverse earlier {
+  for at, prompt in reverse earlier {
+    invariant every i in at..prompts.size {
+      not is_delayed_from(flash, prompts[i].hit, positions, light, window)
+    }
+
     if flash.time - prompt.hit.time > window { break }
     if light.reaches(positions[prompt.hit.sensor], positions[flash.sensor]) { return prompt.event }
   }
@@ -38,11 +135,14 @@ fn event_before(
 // Moves each delayed hit from the noise to its event. An event whose first hit is delayed keeps its
 // own hits, and only records which event it follows.
 pub fn link_delayed(found: Found, positions: [Position], light: Light, window: Window) -> Found {
+  proved require every event in found.events { event.prompt.size > 0 and event.delayed.is_empty() }
+  claim are_links_right(result.events, result.noise, positions, light, window)
   claim every hit: Hit { result.count_of(hit) == found.count_of(hit) }
   claim result.events.size == found.events.size
   claim every index, event in result.events { event.prompt == found.events[index].prompt }
 
   prompts = prompt_hits(found.events)
+  spec sources = found.events.map(event => event.prompt)
   var events = found.events.map(event => Event {
     ..event,
     follows: event_before(event.prompt[0], prompts, positions, light, window),
@@ -51,6 +151,18 @@ pub fn link_delayed(found: Found, positions: [Position], light: Light, window: W
   strays = found.noise.sorted()
   var noise = List<Hit>()
   for at, stray in strays {
+    invariant events.size == sources.size and every index, event in events {
+      event.prompt == sources[index]
+        and is_right_link(event.follows, event.prompt[0], sources, positions, light, window)
+    }
+
+    invariant every index, event in events {
+      every hit in event.delayed {
+        is_right_link(Size.of(index), hit, sources, positions, light, window)
+      }
+    }
+
+    invariant every hit in noise { is_right_link(none, hit, sources, positions, light, window) }
     invariant every hit: Hit {
       appearances(hit, events) + noise.count_of(hit)
         == appearances(hit, found.events) + strays[..at].count_of(hit)
@@ -63,5 +175,6 @@ pub fn link_delayed(found: Found, positions: [Position], light: Light, window: W
     }
   }
 
+  prove events.map(event => event.prompt) == sources
   Found { events, noise }
 }
