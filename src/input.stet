@@ -25,13 +25,83 @@ SensorRow is csv.Csv
 BusyRow is csv.Csv
 HitRow is csv.Csv
 
-pub data Input { sensors: List<Sensor>, hits: List<Hit> }
+pub type Input {
+  pub readonly sensors: List<Sensor>,
+  pub readonly hits: List<Hit>,
+
+  // The rows of all the files, in the order that they were read. The program doesn't keep these.
+  sensor_rows: ProofOnly<List<SensorRow>>,
+  busy_rows: ProofOnly<List<BusyRow>>,
+  hit_rows: ProofOnly<List<HitRow>>,
+}
+  // It has what the rows say, less the cable delays, and nothing else.
+  claim are_listed(@sensors, @sensor_rows)
+  claim every sensor in @sensors { has_busy_rows(sensor, @busy_rows) }
+  claim are_recorded(@hits, @sensors, @hit_rows)
+
+  // It's all sorted, so nothing is left of the order of the rows.
+  claim @sensors.strictly_sorted((a, b) => a.name < b.name)
+  claim every sensor in @sensors { sensor.busy.sorted((a, b) => a < b) }
+  claim @hits.sorted((a, b) => a < b)
+
+spec fn SensorRow.describes(self, sensor: Sensor) -> Bool {
+  sensor.name == @sensor
+    and sensor.position == Position { x: @x_m, y: @y_m, z: @z_m }
+    and sensor.cable_delay == @cable_delay_ns
+}
+
+spec fn are_listed(sensors: [Sensor], rows: [SensorRow]) -> Bool {
+  (every sensor in sensors {
+    any row in rows { row.describes(sensor) }
+  })
+    and every row in rows {
+      any sensor in sensors { row.describes(sensor) }
+    }
+}
+
+spec fn BusyRow.describes(self, span: Span, name: Str, delay: Int) -> Bool {
+  @sensor == name and span.start == @start_ns - delay and span.end == @end_ns - delay
+}
+
+spec fn has_busy_rows(sensor: Sensor, rows: [BusyRow]) -> Bool {
+  every span: Span {
+    sensor.busy.count_of(span)
+      == rows.count(row => row.describes(span, sensor.name, sensor.cable_delay))
+  }
+}
+
+spec fn HitRow.describes(self, hit: Hit, sensors: [Sensor]) -> Bool {
+  hit.sensor < sensors.size
+    and @sensor == sensors[hit.sensor].name
+    and hit.time == @time_ns - sensors[hit.sensor].cable_delay
+}
+
+spec fn are_recorded(hits: [Hit], sensors: [Sensor], rows: [HitRow]) -> Bool {
+  every hit: Hit {
+    hits.count_of(hit) == rows.count(row => row.describes(hit, sensors))
+  }
+}
+
+fn with_row<T: Copy + Owned>(rows: ProofOnly<List<T>>, row: T) -> ProofOnly<List<T>> {
+  proof_only(rows + [row])
+}
 
 // Sorts them by name, so that ties between hits don't depend on the order of the rows or files.
-fn read_sensors(files: [cli.FileOrDash]) -> List<Sensor> {
-  var sensors = Map<Text, Sensor>()
+fn read_sensors(files: [cli.FileOrDash]) -> (List<Sensor>, ProofOnly<List<SensorRow>>) {
+  claim if succeeds {
+    are_listed(result.0, result.1)
+      and result.0.strictly_sorted((a, b) => a.name < b.name)
+      and every sensor in result.0 { sensor.busy.is_empty() }
+  }
+
+  var sensors = Map<Text, Sensor>(), rows: ProofOnly<List<SensorRow>> = proof_only([])
   for file in files {
+    invariant are_filed(sensors, rows)
+
     each_record<SensorRow>(file, row => {
+      invariant are_filed(sensors, rows)
+
+      rows = with_row(rows, row)
       if sensors.has(row.sensor) {
         fail BadRecord { message: "sensor {row.sensor} is listed twice" }
       }
@@ -42,25 +112,59 @@ fn read_sensors(files: [cli.FileOrDash]) -> List<Sensor> {
   }
 
   if sensors.is_empty() { fail BadInput { message: "no sensors are listed" } }
-  sensors.values().sorted_by(sensor => sensor.name)
+  (sensors.values().sorted_by(sensor => sensor.name), rows)
+}
+
+spec fn are_filed(sensors: Map<Text, Sensor>, rows: [SensorRow]) -> Bool {
+  (every name, sensor in sensors {
+    sensor.name == name and sensor.busy.is_empty() and any row in rows { row.describes(sensor) }
+  })
+    and every row in rows {
+      sensors.get(row.sensor) is some(sensor) and row.describes(sensor)
+    }
 }
 
 fn index_of(name: Str, indexes: Map<Text, Size>) -> Size {
   indexes.get(name) else fail BadRecord { message: "there's no sensor {name}" }
 }
 
-pub fn read_input(
-  sensor_files: [cli.FileOrDash],
-  busy_files: [cli.FileOrDash],
-  hit_files: [cli.FileOrDash],
-) -> Input {
-  claim if succeeds { result.hits.sorted((a, b) => a < b) }
+spec fn are_indexed(sensors: [Sensor], indexes: Map<Text, Size>) -> Bool {
+  (every name, index in indexes { index < sensors.size and sensors[index].name == name })
+    and every index, sensor in sensors {
+      indexes.get(sensor.name) is some(found) and found == index
+    }
+}
 
-  var sensors = read_sensors(sensor_files), indexes = Map<Text, Size>()
-  for index, sensor in sensors { indexes[sensor.name] = index }
+spec fn differ_only_in_busy(a: [Sensor], b: [Sensor]) -> Bool {
+  a.size == b.size and every i in 0..a.size {
+    a[i].name == b[i].name
+      and a[i].position == b[i].position
+      and a[i].cable_delay == b[i].cable_delay
+  }
+}
 
-  for file in busy_files {
+fn read_busy(
+  files: [cli.FileOrDash],
+  edit sensors: List<Sensor>,
+  indexes: Map<Text, Size>,
+) -> ProofOnly<List<BusyRow>> {
+  proved require are_indexed(sensors, indexes), every sensor in sensors { sensor.busy.is_empty() }
+  claim if succeeds {
+    differ_only_in_busy(sensors, old sensors) and every sensor in sensors {
+      has_busy_rows(sensor, result) and sensor.busy.sorted((a, b) => a < b)
+    }
+  }
+
+  var rows: ProofOnly<List<BusyRow>> = proof_only([])
+  for file in files {
+    invariant differ_only_in_busy(sensors, old sensors)
+      and every sensor in sensors { has_busy_rows(sensor, rows) }
+
     each_record<BusyRow>(file, row => {
+      invariant differ_only_in_busy(sensors, old sensors)
+        and every sensor in sensors { has_busy_rows(sensor, rows) }
+
+      rows = with_row(rows, row)
       edit sensor = sensors[index_of(row.sensor, indexes)]
       if row.end_ns < row.start_ns { fail BadRecord { message: "end_ns is before start_ns" } }
       sensor.busy.push(Span {
@@ -70,13 +174,46 @@ pub fn read_input(
     })
   }
 
-  var hits = List<Hit>()
-  for file in hit_files {
+  for edit sensor in sensors { sensor.busy.sort() }
+  rows
+}
+
+fn read_hits(
+  files: [cli.FileOrDash],
+  sensors: [Sensor],
+  indexes: Map<Text, Size>,
+) -> (List<Hit>, ProofOnly<List<HitRow>>) {
+  proved require are_indexed(sensors, indexes)
+  claim if succeeds {
+    are_recorded(result.0, sensors, result.1) and result.0.sorted((a, b) => a < b)
+  }
+
+  var hits = List<Hit>(), rows: ProofOnly<List<HitRow>> = proof_only([])
+  for file in files {
+    invariant are_recorded(hits, sensors, rows)
+
     each_record<HitRow>(file, row => {
+      invariant are_recorded(hits, sensors, rows)
+
+      rows = with_row(rows, row)
       sensor = index_of(row.sensor, indexes)
       hits.push(Hit { time: sensors[sensor].corrected(row.time_ns), sensor })
     })
   }
 
-  Input { sensors, hits: in_time_order(hits) }
+  (in_time_order(hits), rows)
+}
+
+pub fn read_input(
+  sensor_files: [cli.FileOrDash],
+  busy_files: [cli.FileOrDash],
+  hit_files: [cli.FileOrDash],
+) -> Input {
+  var (sensors, sensor_rows) = read_sensors(sensor_files)
+  var indexes = Map<Text, Size>()
+  for index, sensor in sensors { indexes[sensor.name] = index }
+
+  busy_rows = read_busy(busy_files, edit sensors, indexes)
+  (hits, hit_rows) = read_hits(hit_files, sensors, indexes)
+  Input { sensors, hits, sensor_rows, busy_rows, hit_rows }
 }

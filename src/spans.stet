@@ -4,6 +4,8 @@ import ./times { Time }
 // The start is included, and the end isn't.
 pub data Span { start: Time, end: Time } where start <= end
 
+pub Span is Ordered
+
 pub fn Span.has(self, time: Time) -> Bool { @start <= time < @end }
 pub fn Span.duration(self) -> Int { @end - @start }
 
