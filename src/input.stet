@@ -1,10 +1,14 @@
 // The input files. Cable delays are taken off here, so every later time is a time at a sensor.
+part proofs/input
+
 import cli
 import csv
+import ./analysis { analyze }
 import ./detector { Sensor }
 import ./hits { Hit, in_time_order }
 import ./light { Coordinate, Position }
 import ./records { BadInput, BadRecord, each_record }
+import ./run_settings { Settings }
 import ./spans { Span }
 import ./times { CableDelay, Timestamp }
 
@@ -38,6 +42,9 @@ pub type Input {
   claim are_listed(@sensors, @sensor_rows)
   claim every sensor in @sensors { has_busy_rows(sensor, @busy_rows) }
   claim are_recorded(@hits, @sensors, @hit_rows)
+
+  // It's what the analysis requires.
+  claim @sensors.size > 0 and @hits.all(hit => hit.sensor < @sensors.size)
 
   // It's all sorted, so nothing is left of the order of the rows.
   claim @sensors.strictly_sorted((a, b) => a.name < b.name)
@@ -89,7 +96,8 @@ fn with_row<T: Copy + Owned>(rows: ProofOnly<List<T>>, row: T) -> ProofOnly<List
 // Sorts them by name, so that ties between hits don't depend on the order of the rows or files.
 fn read_sensors(files: [cli.FileOrDash]) -> (List<Sensor>, ProofOnly<List<SensorRow>>) {
   claim if succeeds {
-    are_listed(result.0, result.1)
+    result.0.size > 0
+      and are_listed(result.0, result.1)
       and result.0.strictly_sorted((a, b) => a.name < b.name)
       and every sensor in result.0 { sensor.busy.is_empty() }
   }
@@ -216,4 +224,18 @@ pub fn read_input(
   busy_rows = read_busy(busy_files, edit sensors, indexes)
   (hits, hit_rows) = read_hits(hit_files, sensors, indexes)
   Input { sensors, hits, sensor_rows, busy_rows, hit_rows }
+}
+
+// However the same rows are ordered and split into files, the whole analysis is the same.
+pub proof fn splitting_is_ignored(a: Input, b: Input, settings: Settings) {
+  require is_permutation(a.sensor_rows, b.sensor_rows)
+  require is_permutation(a.busy_rows, b.busy_rows)
+  require is_permutation(a.hit_rows, b.hit_rows)
+  claim identical(a.sensors, b.sensors) and identical(a.hits, b.hits)
+  claim if analyze(a.hits, a.sensors, settings) returns first {
+    if analyze(b.hits, b.sensors, settings) returns second { identical(first, second) }
+  }
+
+  sensors_are_the_same(a, b)
+  hits_are_the_same(a, b)
 }
