@@ -1,13 +1,13 @@
 // The whole analysis of a run, from its hits to its events.
 part proofs/analysis
 
-import ./chains { group_around }
+import ./chains { are_linked, group_around }
 import ./delayed { are_links_right, link_delayed }
 import ./detector { Sensor }
 import ./events { Event, appearances, select_events, sensors_in }
 import ./groups { group_hits }
 import ./hits { Hit, is_echo_of, without_echoes }
-import ./light { Position }
+import ./light { Light, Position }
 import ./live_time { Timeline }
 import ./run_settings { Settings }
 import ./screening { is_live, screen, screened_as }
@@ -31,6 +31,17 @@ spec fn Analysis.count_of(self, hit: Hit) -> Int {
     + @while_busy.count_of(hit)
     + @while_blind.count_of(hit)
     + @noise.count_of(hit)
+}
+
+// This speaks only of direct links, so it would catch a mistake in what a chain is taken to be.
+spec fn holds_together(event: Event, usable: [Hit], places: [Position], light: Light) -> Bool {
+  opaque
+  every hit in event.prompt {
+    (any other in event.prompt { are_linked(hit, other, places, light) })
+      and every other in usable {
+        event.prompt.has(other) or not are_linked(hit, other, places, light)
+      }
+  }
 }
 
 pub fn analyze(hits: [Hit], sensors: [Sensor], settings: Settings) -> Analysis uses nothing {
@@ -104,6 +115,9 @@ pub fn analyze(hits: [Hit], sensors: [Sensor], settings: Settings) -> Analysis u
     }
   }
 
+  // No event is cut in two, or has a prompt hit that's linked to none of its others.
+  claim every event in result.events { holds_together(event, usable, places, settings.light) }
+
   // Events are in the order of their first hits.
   claim every j in 0..result.events.size {
     every i in 0..j { result.events[i].prompt[0] < result.events[j].prompt[0] }
@@ -122,6 +136,9 @@ pub fn analyze(hits: [Hit], sensors: [Sensor], settings: Settings) -> Analysis u
   found = link_delayed(selected, positions, settings.light, settings.delayed_window)
   prove positions == places and screened.usable == usable
   proof events_are_large_groups(found.events, all_groups, usable, places, settings)
+  prove every event in found.events { holds_together(event, usable, places, settings.light) } by {
+    links_stay_inside(event, usable, places, settings.light)
+  }
 
   Analysis {
     timeline: screened.timeline,

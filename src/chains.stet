@@ -161,3 +161,22 @@ proof fn chain_keeps_label(
     prove hits.has(steps[at - 1]) and are_linked(steps[at - 1], steps[at], positions, light)
   }
 }
+
+pub proof fn chains_start_with_a_link(
+  a: Hit,
+  b: Hit,
+  hits: [Hit],
+  positions: [Position],
+  light: Light,
+) {
+  require a != b, are_chained(a, b, hits, positions, light)
+  claim any next in hits { are_linked(a, next, positions, light) }
+
+  prove every chain: Chain {
+    if chain.leads(a, b, hits, positions, light) {
+      any next in hits { are_linked(a, next, positions, light) }
+    }
+  } by {
+    prove hits.has(chain.steps[1]) and are_linked(a, chain.steps[1], positions, light)
+  }
+}

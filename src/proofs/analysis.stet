@@ -51,3 +51,27 @@ proof fn events_are_large_groups(
     }
   }
 }
+
+proof fn links_stay_inside(event: Event, usable: [Hit], places: [Position], light: Light) {
+  require event.has_two_sensors()
+  require every hit in event.prompt { event.prompt == group_around(hit, usable, places, light) }
+  claim holds_together(event, usable, places, light)
+
+  prove every hit in event.prompt {
+    every other in usable {
+      if are_linked(hit, other, places, light) { event.prompt.has(other) }
+    }
+  } by {
+    chains.a_link_is_a_chain(hit, other, usable, places, light)
+  }
+
+  prove every hit in event.prompt {
+    every far in event.prompt {
+      if far != hit {
+        any other in usable { are_linked(hit, other, places, light) }
+      }
+    }
+  } by {
+    chains.chains_start_with_a_link(hit, far, usable, places, light)
+  }
+}
