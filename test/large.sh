@@ -55,3 +55,10 @@ expect_line 'live +1998995001'
 awk 'NR == 1 { for (i = 0; i < 7; i++) print > ("part" i); next } { print > ("part" NR % 7) }' hits
 flashes part* > parts
 cmp whole parts
+
+# A long table is printed in pieces. It has to have every hit once, and agree with the report.
+flashes --print hits hits > fates
+tail -n +2 hits | LC_ALL=C sort > given
+tail -n +2 fates | cut -d, -f1,2 | LC_ALL=C sort | cmp given -
+awk -F, 'NR > 1 { count[$4]++ } END { for (fate in count) print fate, count[fate] }' fates > counts
+while read -r fate count; do expect_line "$fate +$count"; done < counts
