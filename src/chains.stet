@@ -70,9 +70,7 @@ pub proof fn chains_reverse(a: Hit, b: Hit, hits: [Hit], positions: [Position], 
     if chain.leads(a, b, hits, positions, light) { are_chained(b, a, hits, positions, light) }
   } by {
     back = chain.steps.reversed()
-    prove every i in 1..back.size { are_linked(back[i - 1], back[i], positions, light) } by {
-      links_go_both_ways(back[i - 1], back[i], positions, light)
-    }
+    prove every i in 1..back.size { are_linked(back[i - 1], back[i], positions, light) }
 
     prove Chain { steps: back }.leads(b, a, hits, positions, light)
   }
@@ -158,7 +156,6 @@ proof fn chain_keeps_label(
 
   if at > 0 {
     chain_keeps_label(labels, from, steps, at - 1, hits, positions, light)
-    prove hits.has(steps[at - 1]) and are_linked(steps[at - 1], steps[at], positions, light)
   }
 }
 
@@ -171,12 +168,4 @@ pub proof fn chains_start_with_a_link(
 ) {
   require a != b, are_chained(a, b, hits, positions, light)
   claim any next in hits { are_linked(a, next, positions, light) }
-
-  prove every chain: Chain {
-    if chain.leads(a, b, hits, positions, light) {
-      any next in hits { are_linked(a, next, positions, light) }
-    }
-  } by {
-    prove hits.has(chain.steps[1]) and are_linked(a, chain.steps[1], positions, light)
-  }
 }

@@ -90,13 +90,7 @@ fn prompt_hits(events: [Event]) -> List<PromptHit> {
       every hit in events[i].prompt { all.has(PromptHit { hit, event: i }) }
     }
 
-    spec before = all
-    for at, hit in event.prompt {
-      invariant all
-        == before + event.prompt[..at].map(done => PromptHit { hit: done, event: index })
-
-      all.push(PromptHit { hit, event: index })
-    }
+    for hit in event.prompt { all.push(PromptHit { hit, event: index }) }
   }
 
   all.sort_by(prompt => prompt.hit)
@@ -120,11 +114,7 @@ fn event_before(
   }
 
   earlier = prompts[..prompts.partition_point(prompt => prompt.hit.time < flash.time)]
-  for at, prompt in reverse earlier {
-    invariant every i in at..prompts.size {
-      not is_delayed_from(flash, prompts[i].hit, positions, light, window)
-    }
-
+  for prompt in reverse earlier {
     if flash.time - prompt.hit.time > window { break }
     if light.reaches(positions[prompt.hit.sensor], positions[flash.sensor]) { return prompt.event }
   }
@@ -151,11 +141,6 @@ pub fn link_delayed(found: Found, positions: [Position], light: Light, window: W
   strays = found.noise.sorted()
   var noise = List<Hit>()
   for at, stray in strays {
-    invariant events.size == sources.size and every index, event in events {
-      event.prompt == sources[index]
-        and is_right_link(event.follows, event.prompt[0], sources, positions, light, window)
-    }
-
     invariant every index, event in events {
       every hit in event.delayed {
         is_right_link(Size.of(index), hit, sources, positions, light, window)

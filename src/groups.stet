@@ -139,7 +139,6 @@ pub fn group_hits(hits: [Hit], positions: [Position], light: Light) -> List<List
     }
   }
 
-  prove every group in groups { group == group_around(group[0], hits, positions, light) }
   prove every group in groups {
     every hit in group { group == group_around(hit, hits, positions, light) }
   } by {

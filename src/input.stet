@@ -107,8 +107,6 @@ fn read_sensors(files: [cli.FileOrDash]) -> (List<Sensor>, ProofOnly<List<Sensor
     invariant are_filed(sensors, rows)
 
     each_record<SensorRow>(file, row => {
-      invariant are_filed(sensors, rows)
-
       rows = with_row(rows, row)
       if sensors.has(row.sensor) {
         fail BadRecord { message: "sensor {row.sensor} is listed twice" }
@@ -169,9 +167,6 @@ fn read_busy(
       and every sensor in sensors { has_busy_rows(sensor, rows) }
 
     each_record<BusyRow>(file, row => {
-      invariant differ_only_in_busy(sensors, old sensors)
-        and every sensor in sensors { has_busy_rows(sensor, rows) }
-
       rows = with_row(rows, row)
       edit sensor = sensors[index_of(row.sensor, indexes)]
       if row.end_ns < row.start_ns { fail BadRecord { message: "end_ns is before start_ns" } }
@@ -201,8 +196,6 @@ fn read_hits(
     invariant are_recorded(hits, sensors, rows)
 
     each_record<HitRow>(file, row => {
-      invariant are_recorded(hits, sensors, rows)
-
       rows = with_row(rows, row)
       sensor = index_of(row.sensor, indexes)
       hits.push(Hit { time: sensors[sensor].corrected(row.time_ns), sensor })
@@ -237,5 +230,4 @@ pub proof fn splitting_is_ignored(a: Input, b: Input, settings: Settings) {
   }
 
   sensors_are_the_same(a, b)
-  hits_are_the_same(a, b)
 }

@@ -44,12 +44,6 @@ proof fn events_are_large_groups(
   prove every hit in usable {
     any group in groups { group.has(hit) }
   }
-
-  prove every group in groups {
-    if sensors_in(group).size >= settings.min_sensors {
-      any event in events { event.prompt == group }
-    }
-  }
 }
 
 proof fn links_stay_inside(event: Event, usable: [Hit], places: [Position], light: Light) {

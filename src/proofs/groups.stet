@@ -67,7 +67,6 @@ proof fn union_keeps_chains(
   chains.chains_join(first_a, hits[a], hits[b], hits, positions, light)
   chains.chains_reverse(first_b, hits[b], hits, positions, light)
   chains.chains_join(first_a, hits[b], first_b, hits, positions, light)
-  chains.chains_reverse(first_a, first_b, hits, positions, light)
   prove every k in 0..hits.size {
     are_chained(hits[after.smallest_in_set(k)], hits[k], hits, positions, light)
   } by {
@@ -106,14 +105,6 @@ proof fn firsts_match_chains(firsts: [Size], hits: [Hit], positions: [Position],
   } by {
     chains.chains_reverse(hits[firsts[i]], hits[i], hits, positions, light)
     chains.chains_join(hits[i], hits[firsts[i]], hits[j], hits, positions, light)
-  }
-
-  prove every i in 0..hits.size {
-    every j in 0..hits.size {
-      if are_linked(hits[i], hits[j], positions, light) { firsts[i] == firsts[j] }
-    }
-  } by {
-    chains.links_go_both_ways(hits[i], hits[j], positions, light)
   }
 
   prove every i in 0..hits.size {

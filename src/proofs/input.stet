@@ -7,16 +7,6 @@ proof fn names_are_the_same(a: Input, b: Input) {
   claim every i in 0..a.sensors.size { a.sensors[i].name == b.sensors[i].name }
 
   (first, second) = (a.sensors.map(sensor => sensor.name), b.sensors.map(sensor => sensor.name))
-  prove every row in a.sensor_rows { b.sensor_rows.has(row) }
-  prove every row in b.sensor_rows { a.sensor_rows.has(row) }
-  prove every sensor in a.sensors {
-    any other in b.sensors { other.name == sensor.name }
-  }
-
-  prove every sensor in b.sensors {
-    any other in a.sensors { other.name == sensor.name }
-  }
-
   same_members_sorted(first, second, (x, y) => x < y)
 }
 
@@ -25,7 +15,6 @@ proof fn sensors_are_the_same(a: Input, b: Input) {
   claim identical(a.sensors, b.sensors)
 
   names_are_the_same(a, b)
-  prove every row in a.sensor_rows { b.sensor_rows.has(row) }
   prove differ_only_in_busy(a.sensors, b.sensors)
   prove every i in 0..a.sensors.size { identical(a.sensors[i], b.sensors[i]) } by {
     busy_is_the_same(a.sensors[i], b.sensors[i], a.busy_rows, b.busy_rows)
@@ -37,17 +26,4 @@ proof fn busy_is_the_same(a: Sensor, b: Sensor, a_rows: [BusyRow], b_rows: [Busy
   require has_busy_rows(a, a_rows), a.busy.sorted((x, y) => x < y)
   require has_busy_rows(b, b_rows), b.busy.sorted((x, y) => x < y)
   claim identical(a.busy, b.busy)
-
-  prove every span: Span { a.busy.count_of(span) == b.busy.count_of(span) }
-
-  permutation_sorted(a.busy, b.busy, (x, y) => x < y)
-}
-
-proof fn hits_are_the_same(a: Input, b: Input) {
-  require identical(a.sensors, b.sensors), is_permutation(a.hit_rows, b.hit_rows)
-  claim identical(a.hits, b.hits)
-
-  prove every hit: Hit { a.hits.count_of(hit) == b.hits.count_of(hit) }
-
-  permutation_sorted(a.hits, b.hits, (x, y) => x < y)
 }
