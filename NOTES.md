@@ -25,6 +25,8 @@ SPEC.md is a brief, so each of these was decided here. Each changes the physics.
 5. Splitting the input into different files, in any order, never changes the events.
 6. No event has an echo in it, or a hit from when its sensor was busy or the detector was blind.
 7. Hits that light can connect are grouped together, and no others are.
+8. A group is an event exactly when it has `--min-sensors` different sensors.
+9. A hit is set aside only for the reason that its fate names, and the report counts it there.
 
 ## Other rules
 - An event's start, duration and sensor count come from its prompt hits alone.

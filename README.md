@@ -54,22 +54,37 @@ With `--reach-m`, steps 4 and 6 never link sensors that are farther apart than t
 large detector,** to about the distance that light survives, and raise `--min-sensors`. Otherwise
 the noise of thousands of sensors chains together into very long events.
 
-A run is held in memory. Ten million hits on 5,000 sensors take about 6 seconds and 2 GB.
+A run is held in memory. Ten million hits on 5,000 sensors take about 6 seconds and 1.4 GB.
 
 ## What's proved, and what's tested
-These are proved for every analysis that finishes, starting from the corrected hits and busy periods:
-- Each hit belongs to at most one event. Every hit gets just one fate, and none is made up.
-- Every event has prompt hits on at least two sensors.
-- Live and blind time total the run, and a nanosecond is live exactly when enough sensors aren't busy.
-- No event has a hit from outside the run, from blind time or from a busy sensor.
-- Events never hold two hits that are on one sensor and within the echo window of each other.
-- The same hits, read in any order, are sorted into the same list before they're analyzed.
+The proofs start at the rows that the CSV reader hands over, and at the settings. They stop at the
+finished analysis, before it's counted or printed. They hold for every run that gets that far.
+
+- **Input** (src/input.stet). The analysis's input has just the sensors, busy periods and hits that
+  the rows give, less the cable delays. The same rows in any order, and so however they're split
+  into files, give the same analysis.
+- **Accounts** (src/analysis.stet, as are the rest). Each hit belongs to at most one event. Every
+  hit gets just one fate, and none is made up.
+- **Time.** Live and blind time total the run, and a nanosecond is live exactly when enough sensors
+  aren't busy.
+- **Hits that are set aside.** A hit is an `echo`, `outside_run`, `while_busy` or `while_blind`
+  exactly when steps 2 and 3 say so. Every other hit is in an event or is `noise`. So no event has a
+  hit from outside the run, from blind time or from a busy sensor, and events never hold two hits
+  that are on one sensor and within the echo window of each other.
+- **Groups.** An event's prompt hits are all the remaining hits that a chain of step 4's connections
+  leads to from any one of them, and no others. So the search's shortcuts never miss a connection.
+- **Events.** Every event has prompt hits on at least `--min-sensors` sensors, and never on just
+  one. Every group with that many sensors is an event. They're in the order of their first hits.
+- **Delayed flashes.** Each delayed hit, and each `follows`, goes to the event that step 6 names. No
+  hit that step 6 would link is left as noise.
 
 These are only tested:
-- Which hits light connects, which groups become events, and where delayed flashes are linked.
-- Reading the files and options, taking off the cable delays, and printing.
-- That splitting the files changes nothing from end to end.
+- Reading CSV into rows, including that good input is accepted and bad input is refused.
+- The options and their defaults, and that main passes them and the input on to the analysis.
+- All that's printed: the report's counts, each event's start, duration and counts, and the tables.
+- That a run finishes, and how long it takes.
 
-The tests compare the whole command with a slow, separate model on random runs that are split into
-files at random, and run the built program on 1.5 million hits. Overflow and indexes are checked at
-run time.
+The tests compare all four outputs with a slow, separate model, on random runs that are split into
+files at random. Some runs are small and crowded. Others have up to 40 sensors over hundreds of
+meters, with hits at the limit of light's travel time. A script runs the built program on 1.5
+million hits. Overflow and indexes are checked at run time.
