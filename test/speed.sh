@@ -1,0 +1,50 @@
+#!/bin/sh
+# Bright events mustn't stall the built program, $PROGRAM. Each run here needs under a second, and
+# the limit leaves room for a slow machine.
+set -eu
+
+# 100 strings of 50 sensors, in 10 rows. The strings are 125 m apart.
+awk 'BEGIN {
+  print "sensor,x_m,y_m,z_m,cable_delay_ns"
+  for (s = 0; s < 5000; s++)
+    printf "s%d,%d,%d,%d,0\n", s, int(s / 500) * 125, int(s / 50) % 10 * 125, s % 50 * 17
+}' > strings
+
+# Sensors $1 up to $2 each fire $3 times, just outside their echo windows.
+bright() {
+  awk -v from="$1" -v to="$2" -v times="$3" 'BEGIN {
+    print "sensor,time_ns"
+    for (s = from; s < to; s++) for (i = 0; i < times; i++)
+      printf "s%d,%d\n", s, i * 110 + (s * 7 + i) % 5
+  }'
+}
+
+# Sensors $1 up to $2 share 50,000 stray hits, in the millisecond after that.
+strays() {
+  awk -v from="$1" -v to="$2" 'BEGIN {
+    print "sensor,time_ns"
+    for (i = 0; i < 50000; i++) printf "s%d,%d\n", from + i * 7919 % (to - from), 22000 + i * 19
+  }'
+}
+
+flashes() {
+  timeout 10 "$PROGRAM" --start-ns 0 --end-ns 2000000 "$@" > report \
+    || { echo "failed, or took over 10 s: $*"; exit 1; }
+}
+
+expect_line() {
+  grep -Eq "^ *$1\$" report || { echo "expected '$1' in:"; tail -n 16 report; exit 1; }
+}
+
+# Light doesn't get from one string to the next, so each has an event of its own.
+bright 0 5000 100 > everywhere
+flashes --sensors strings --reach-m 100 everywhere
+expect_line '100 +0 +10894 +50 +5000 +0'
+expect_line 'prompt +500000'
+
+# The stray hits are in the event's delayed window, but out of its reach.
+bright 0 2000 200 > west
+strays 3500 5000 > far_strays
+flashes --sensors strings --reach-m 150 --min-sensors 2000 --delayed-ns 1000000 west far_strays
+expect_line 'prompt +400000'
+expect_line 'noise +50000'
