@@ -48,3 +48,21 @@ strays 3500 5000 > far_strays
 flashes --sensors strings --reach-m 150 --min-sensors 2000 --delayed-ns 1000000 west far_strays
 expect_line 'prompt +400000'
 expect_line 'noise +50000'
+
+# The same has to hold however the sensors are laid out, whichever are lit, and whatever the reach.
+# These are the same sensors in two dense tanks, which are 50 m wide and 60 m apart.
+awk 'BEGIN {
+  print "sensor,x_m,y_m,z_m,cable_delay_ns"
+  for (s = 0; s < 5000; s++)
+    printf "s%d,%d,%d,%d,0\n", s, int(s / 500) * 12 + int(s / 2500) * 48, int(s / 50) % 10 * 5, s % 50
+}' > tanks
+bright 3000 5000 200 > east
+
+for sensors in strings tanks; do
+  for reach in 0 20 55 124 150 300 none; do
+    if [ "$reach" = none ]; then option=; else option="--reach-m $reach"; fi
+    for hits in everywhere 'west east' 'west far_strays'; do
+      flashes --sensors "$sensors" $option --min-sensors 50 --delayed-ns 1000000 $hits
+    done
+  done
+done
