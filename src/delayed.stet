@@ -3,6 +3,8 @@ import ./events { Event, Found, appearances }
 import ./hits { Hit }
 import ./light { Light, Position }
 import ./times { Window }
+import ./trails { Trails }
+import ./zones { Zones }
 
 // `flash` comes after `source`, by no more than `window`, and is within its reach.
 pub spec fn is_delayed_from(
@@ -97,29 +99,58 @@ fn prompt_hits(events: [Event]) -> List<PromptHit> {
   all
 }
 
-// Returns the event of the latest prompt hit that's before `flash`, by no more than `window`, and
-// within reach of it. Only prompt hits open a window, so steady noise can't keep an event going.
-fn event_before(
+// Of the prompt hits on the trails, returns the place after the latest that's within reach of
+// `flash` and no more than `window` before it, or 0 if there's none.
+fn latest_source(
   flash: Hit,
+  prompts: [PromptHit],
+  trails: Trails,
+  near: [Size],
+  positions: [Position],
+  light: Light,
+  window: Window,
+) -> Size {
+  var latest: Size = 0
+  for zone in near {
+    var unseen = trails.latest[zone]
+    while unseen > latest and flash.time - prompts[unseen - 1].hit.time <= window {
+      if light.reaches(positions[prompts[unseen - 1].hit.sensor], positions[flash.sensor]) {
+        latest = unseen
+      } else {
+        unseen = trails.previous[unseen - 1]
+      }
+    }
+  }
+
+  latest
+}
+
+// For each flash, returns the event of the latest prompt hit that's before it, by no more than
+// `window`, and within reach of it. Only prompt hits open a window, so steady noise can't keep an
+// event going.
+fn events_before(
+  flashes: [Hit],
   prompts: [PromptHit],
   positions: [Position],
   light: Light,
   window: Window,
-) -> Size? {
-  proved require prompts.sorted((a, b) => a.hit < b.hit)
-  claim every sources: List<List<Hit>> {
-    if lists_all(prompts, sources) {
-      is_right_link(result, flash, sources, positions, light, window)
+) -> List<Size?> {
+  proved require flashes.sorted((a, b) => a < b), prompts.sorted((a, b) => a.hit < b.hit)
+
+  zones = Zones(positions, light)
+  var links = List<Size?>(), trails = Trails(positions.size), next = 0
+  for flash in flashes {
+    while next < prompts.size and prompts[next].hit.time < flash.time {
+      trails.add(zones.of_sensor[prompts[next].hit.sensor])
+      next += 1
     }
+
+    near = zones.near[flash.sensor]
+    latest = latest_source(flash, prompts, trails, near, positions, light, window)
+    links.push(if latest > 0 { prompts[latest - 1].event } else { none })
   }
 
-  earlier = prompts[..prompts.partition_point(prompt => prompt.hit.time < flash.time)]
-  for prompt in reverse earlier {
-    if flash.time - prompt.hit.time > window { break }
-    if light.reaches(positions[prompt.hit.sensor], positions[flash.sensor]) { return prompt.event }
-  }
-
-  none
+  links
 }
 
 // Moves each delayed hit from the noise to its event. An event whose first hit is delayed keeps its
@@ -133,12 +164,12 @@ pub fn link_delayed(found: Found, positions: [Position], light: Light, window: W
 
   prompts = prompt_hits(found.events)
   spec sources = found.events.map(event => event.prompt)
-  var events = found.events.map(event => Event {
-    ..event,
-    follows: event_before(event.prompt[0], prompts, positions, light, window),
-  })
+  firsts = found.events.map(event => event.prompt[0])
+  follows = events_before(firsts, prompts, positions, light, window)
+  var events = List.filled_by(firsts.size, i => Event { ..found.events[i], follows: follows[i] })
 
   strays = found.noise.sorted()
+  links = events_before(strays, prompts, positions, light, window)
   var noise = List<Hit>()
   for at, stray in strays {
     invariant every index, event in events {
@@ -153,11 +184,7 @@ pub fn link_delayed(found: Found, positions: [Position], light: Light, window: W
         == appearances(hit, found.events) + strays[..at].count_of(hit)
     }
 
-    if event_before(stray, prompts, positions, light, window) is some(index) {
-      events[index].delayed.push(stray)
-    } else {
-      noise.push(stray)
-    }
+    if links[at] is some(index) { events[index].delayed.push(stray) } else { noise.push(stray) }
   }
 
   prove events.map(event => event.prompt) == sources

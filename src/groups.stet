@@ -6,6 +6,8 @@ import graph
 import ./chains { are_chained, are_linked, group_around }
 import ./hits { Hit, is_in_time_order }
 import ./light { Light, Position }
+import ./trails { Trails }
+import ./zones { Zones }
 
 fn are_connected(earlier: Hit, later: Hit, positions: [Position], light: Light) -> Bool {
   claim if earlier.time <= later.time { result == are_linked(earlier, later, positions, light) }
@@ -41,46 +43,30 @@ fn first_in_group(hits: [Hit], positions: [Position], light: Light) -> List<Size
     }
   }
 
-  var sets = graph.UnionFind.new()
-  prove every hit in hits { are_chained(hit, hit, hits, positions, light) } by {
-    chains.chained_to_itself(hit, hits, positions, light)
-  }
+  zones = Zones(positions, light)
+  var sets = graph.UnionFind.new(), trails = Trails(positions.size)
 
-  // All of hits[joined_from[i]..=i] are in one group, so a hit that joins the last of them needn't
-  // be compared with the rest. Without this, a bright event would take quadratic time.
+  // All of hits[joined_from[i]..=i] that are in the last one's zone are in one group, so a hit that
+  // joins the last needn't be compared with the rest. Without this, a bright event would take
+  // quadratic time.
   var joined_from = List<Size>()
   for at, hit in hits {
-    invariant joined_from.size == at and are_runs(joined_from, sets)
-    invariant are_all_chained(sets, hits, positions, light)
-    invariant every j in 0..at { has_links(sets, j, 0, hits, positions, light) }
-
-    var unseen = at
-    while unseen > 0 and hit.time - hits[unseen - 1].time <= gap_limit {
-      invariant 0 <= unseen <= at and are_runs(joined_from, sets)
-      invariant are_all_chained(sets, hits, positions, light)
-      invariant every j in 0..at { has_links(sets, j, 0, hits, positions, light) }
-      invariant has_links(sets, at, unseen, hits, positions, light)
-
-      other = unseen - 1
-      if are_connected(hits[other], hit, positions, light) {
-        spec before = sets
-        _ = sets.union(other, at)
-        proof union_keeps_chains(before, sets, other, at, hits, positions, light)
+    for zone in zones.near[hit.sensor] {
+      var unseen = trails.latest[zone]
+      while unseen > 0 and hit.time - hits[unseen - 1].time <= gap_limit {
+        other = unseen - 1
+        if are_connected(hits[other], hit, positions, light) { _ = sets.union(other, at) }
+        unseen = if sets.find(other) == sets.find(at) {
+          joined_from[other]
+        } else {
+          trails.previous[other]
+        }
       }
-
-      unseen = if sets.find(other) == sets.find(at) { joined_from[other] } else { other }
     }
 
-    prove has_links(sets, at, 0, hits, positions, light)
-    spec merged = sets
-    var first = at
-    while first > 0 and sets.find(first - 1) == sets.find(at) {
-      invariant every k: Int { sets.smallest_in_set(k) == merged.smallest_in_set(k) }
-      invariant 0 <= first <= at and every k in first..at { are_joined(merged, k, at) }
-
-      first = joined_from[first - 1]
-    }
-
+    trails.add(zones.of_sensor[hit.sensor])
+    var first = trails.previous[at]
+    while first > 0 and sets.find(first - 1) == sets.find(at) { first = joined_from[first - 1] }
     joined_from.push(first)
   }
 

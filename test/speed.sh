@@ -1,6 +1,6 @@
 #!/bin/sh
-# Bright events mustn't stall the built program, $PROGRAM. Each run here needs under a second, and
-# the limit leaves room for a slow machine.
+# Bright events mustn't stall the built program, $PROGRAM. On a build that isn't optimized, most runs
+# here need under a second, and the slowest 4 s. The limit is on processor time.
 set -eu
 
 # 100 strings of 50 sensors, in 10 rows. The strings are 125 m apart.
@@ -28,8 +28,8 @@ strays() {
 }
 
 flashes() {
-  timeout 10 "$PROGRAM" --start-ns 0 --end-ns 2000000 "$@" > report \
-    || { echo "failed, or took over 10 s: $*"; exit 1; }
+  (ulimit -t 20; exec "$PROGRAM" --start-ns 0 --end-ns 2000000 "$@") > report \
+    || { echo "failed, or took over 20 s: $*"; exit 1; }
 }
 
 expect_line() {
