@@ -1,4 +1,6 @@
 // Links delayed flashes to the event before them.
+part proofs/delayed
+
 import ./events { Event, Found, appearances }
 import ./hits { Hit }
 import ./light { Light, Position }
@@ -110,10 +112,40 @@ fn latest_source(
   light: Light,
   window: Window,
 ) -> Size {
+  proved require prompts.sorted((a, b) => a.hit < b.hit), trails.zones.size <= prompts.size
+  proved require every i in 0..trails.zones.size { prompts[i].hit.time < flash.time }
+  claim result <= trails.zones.size
+  claim result == 0 or is_delayed_from(flash, prompts[result - 1].hit, positions, light, window)
+  claim every i in result..trails.zones.size {
+    if near.has(trails.zones[i]) {
+      not is_delayed_from(flash, prompts[i].hit, positions, light, window)
+    }
+  }
+
   var latest: Size = 0
-  for zone in near {
+  for done, zone in near {
+    invariant latest <= trails.zones.size
+    invariant latest == 0
+      or is_delayed_from(flash, prompts[latest - 1].hit, positions, light, window)
+    invariant every i in latest..trails.zones.size {
+      if near[..done].has(trails.zones[i]) {
+        not is_delayed_from(flash, prompts[i].hit, positions, light, window)
+      }
+    }
+
     var unseen = trails.latest[zone]
+    spec before = latest
     while unseen > latest and flash.time - prompts[unseen - 1].hit.time <= window {
+      invariant before <= latest <= trails.zones.size and unseen <= trails.zones.size
+      invariant unseen == 0 or trails.zones[unseen - 1] == zone
+      invariant latest == 0
+        or is_delayed_from(flash, prompts[latest - 1].hit, positions, light, window)
+      invariant every i in unseen..trails.zones.size {
+        if trails.zones[i] == zone {
+          not is_delayed_from(flash, prompts[i].hit, positions, light, window)
+        }
+      }
+
       if light.reaches(positions[prompts[unseen - 1].hit.sensor], positions[flash.sensor]) {
         latest = unseen
       } else {
@@ -136,18 +168,47 @@ fn events_before(
   window: Window,
 ) -> List<Size?> {
   proved require flashes.sorted((a, b) => a < b), prompts.sorted((a, b) => a.hit < b.hit)
+  claim result.size == flashes.size
+  claim every i, link in result {
+    is_link_among(link, flashes[i], prompts, positions, light, window)
+  }
 
   zones = Zones(positions, light)
   var links = List<Size?>(), trails = Trails(positions.size), next = 0
-  for flash in flashes {
+  for at, flash in flashes {
+    invariant links.size == at and next == trails.zones.size and next <= prompts.size
+    invariant every i in 0..next {
+      prompts[i].hit.sensor < positions.size
+        and trails.zones[i] == zones.of_sensor[prompts[i].hit.sensor]
+    }
+
+    invariant next == 0 or (at > 0 and prompts[next - 1].hit.time < flashes[at - 1].time)
+    invariant every i, link in links {
+      is_link_among(link, flashes[i], prompts, positions, light, window)
+    }
+
     while next < prompts.size and prompts[next].hit.time < flash.time {
+      invariant next == trails.zones.size and next <= prompts.size
+      invariant every i in 0..next {
+        prompts[i].hit.sensor < positions.size
+          and trails.zones[i] == zones.of_sensor[prompts[i].hit.sensor]
+      }
+
+      invariant next == 0 or prompts[next - 1].hit.time < flash.time
+
       trails.add(zones.of_sensor[prompts[next].hit.sensor])
       next += 1
     }
 
     near = zones.near[flash.sensor]
     latest = latest_source(flash, prompts, trails, near, positions, light, window)
-    links.push(if latest > 0 { prompts[latest - 1].event } else { none })
+    link: Size? = if latest > 0 { prompts[latest - 1].event } else { none }
+    prove every i in latest..prompts.size {
+      not is_delayed_from(flash, prompts[i].hit, positions, light, window)
+    }
+
+    proof latest_is_the_link(link, latest, flash, prompts, positions, light, window)
+    links.push(link)
   }
 
   links
@@ -157,6 +218,10 @@ fn events_before(
 // own hits, and only records which event it follows.
 pub fn link_delayed(found: Found, positions: [Position], light: Light, window: Window) -> Found {
   proved require every event in found.events { event.prompt.size > 0 and event.delayed.is_empty() }
+  proved require every j in 0..found.events.size {
+    every i in 0..j { found.events[i].prompt[0] < found.events[j].prompt[0] }
+  }
+
   claim are_links_right(result.events, result.noise, positions, light, window)
   claim every hit: Hit { result.count_of(hit) == found.count_of(hit) }
   claim result.events.size == found.events.size

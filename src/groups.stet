@@ -20,6 +20,55 @@ fn are_connected(earlier: Hit, later: Hit, positions: [Position], light: Light) 
     )
 }
 
+// Joins hits[at] to each earlier hit in this zone that it's linked to.
+fn join_zone(
+  edit sets: graph.UnionFind,
+  at: Size,
+  zone: Size,
+  trails: Trails,
+  joined_from: [Size],
+  gap_limit: Int,
+  hits: [Hit],
+  positions: [Position],
+  light: Light,
+) {
+  proved require is_in_time_order(hits), at < hits.size, trails.zones.size == at
+  proved require are_runs(joined_from, trails.zones, sets),
+    are_all_chained(sets, hits, positions, light)
+  proved require every i in 0..at {
+    if are_linked(hits[i], hits[at], positions, light) { hits[at].time - hits[i].time <= gap_limit }
+  }
+
+  claim only_merges(old sets, sets) and are_all_chained(sets, hits, positions, light)
+  claim every i in 0..at {
+    if trails.zones[i] == zone and are_linked(hits[i], hits[at], positions, light) {
+      are_joined(sets, i, at)
+    }
+  }
+
+  hit = hits[at]
+  var unseen = trails.latest[zone]
+  while unseen > 0 and hit.time - hits[unseen - 1].time <= gap_limit {
+    invariant unseen <= at and (unseen == 0 or trails.zones[unseen - 1] == zone)
+    invariant only_merges(old sets, sets) and are_all_chained(sets, hits, positions, light)
+    invariant every i in unseen..at {
+      if trails.zones[i] == zone and are_linked(hits[i], hit, positions, light) {
+        are_joined(sets, i, at)
+      }
+    }
+
+    other = unseen - 1
+    if are_connected(hits[other], hit, positions, light) {
+      spec before = sets
+      _ = sets.union(other, at)
+      proof union_keeps_chains(before, sets, other, at, hits, positions, light)
+    }
+
+    is_joined = sets.find(other) == sets.find(at)
+    unseen = if is_joined { joined_from[other] } else { trails.previous[other] }
+  }
+}
+
 // For each hit, returns the index of the first hit in its group.
 fn first_in_group(hits: [Hit], positions: [Position], light: Light) -> List<Size> {
   proved require is_in_time_order(hits)
@@ -45,28 +94,54 @@ fn first_in_group(hits: [Hit], positions: [Position], light: Light) -> List<Size
 
   zones = Zones(positions, light)
   var sets = graph.UnionFind.new(), trails = Trails(positions.size)
+  prove every hit in hits { are_chained(hit, hit, hits, positions, light) } by {
+    chains.chained_to_itself(hit, hits, positions, light)
+  }
 
   // All of hits[joined_from[i]..=i] that are in the last one's zone are in one group, so a hit that
   // joins the last needn't be compared with the rest. Without this, a bright event would take
   // quadratic time.
   var joined_from = List<Size>()
   for at, hit in hits {
-    for zone in zones.near[hit.sensor] {
-      var unseen = trails.latest[zone]
-      while unseen > 0 and hit.time - hits[unseen - 1].time <= gap_limit {
-        other = unseen - 1
-        if are_connected(hits[other], hit, positions, light) { _ = sets.union(other, at) }
-        unseen = if sets.find(other) == sets.find(at) {
-          joined_from[other]
-        } else {
-          trails.previous[other]
-        }
-      }
+    invariant trails.zones.size == at and every i in 0..at {
+      hits[i].sensor < positions.size and trails.zones[i] == zones.of_sensor[hits[i].sensor]
     }
 
+    invariant are_runs(joined_from, trails.zones, sets)
+    invariant are_all_chained(sets, hits, positions, light)
+    invariant every j in 0..at { has_links(sets, j, hits, positions, light) }
+
+    near = zones.near[hit.sensor]
+    for done, zone in near {
+      invariant are_runs(joined_from, trails.zones, sets)
+      invariant are_all_chained(sets, hits, positions, light)
+      invariant every j in 0..at { has_links(sets, j, hits, positions, light) }
+      invariant every i in 0..at {
+        if near[..done].has(trails.zones[i]) and are_linked(hits[i], hit, positions, light) {
+          are_joined(sets, i, at)
+        }
+      }
+
+      join_zone(edit sets, at, zone, trails, joined_from, gap_limit, hits, positions, light)
+    }
+
+    prove every i in 0..at {
+      if are_linked(hits[i], hit, positions, light) { near.has(trails.zones[i]) }
+    } by {
+      links_are_in_reach(hits[i], hit, positions, light)
+    }
+
+    prove has_links(sets, at, hits, positions, light)
     trails.add(zones.of_sensor[hit.sensor])
+    spec merged = sets
     var first = trails.previous[at]
-    while first > 0 and sets.find(first - 1) == sets.find(at) { first = joined_from[first - 1] }
+    while first > 0 and sets.find(first - 1) == sets.find(at) {
+      invariant every k: Int { sets.smallest_in_set(k) == merged.smallest_in_set(k) }
+      invariant is_run(first, at, trails.zones, merged)
+
+      first = joined_from[first - 1]
+    }
+
     joined_from.push(first)
   }
 

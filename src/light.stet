@@ -22,9 +22,9 @@ pub data Light {
 }
 
 // The rules, as the claims state them. They have exact arithmetic, and share nothing with the code.
-spec fn squared(n: Int) -> Int { n * n }
+pub spec fn squared(n: Int) -> Int { n * n }
 
-spec fn square_millimeters(a: Position, b: Position) -> Int {
+pub spec fn square_millimeters(a: Position, b: Position) -> Int {
   squared(a.x.units - b.x.units) + squared(a.y.units - b.y.units) + squared(a.z.units - b.z.units)
 }
 

@@ -1,9 +1,22 @@
 // Divides the detector into zones, so that a search can pass over the hits that are out of reach.
-import ./light { Light, Position }
+part proofs/zones
+
+import ./light { Light, Position, square_millimeters, squared }
 
 pub data Zones {
   of_sensor: List<Size>,   // Each sensor's zone, which is known by the index of its first sensor.
   near: List<List<Size>>,  // For each sensor, the zones that may have a sensor in reach of it.
+}
+
+// Whoever looks in the zones near a sensor will find every sensor that's in reach of it.
+pub spec fn Zones.hide_nothing(self, positions: [Position], light: Light) -> Bool {
+  @of_sensor.size == positions.size
+    and @near.size == positions.size
+    and every a in 0..positions.size {
+      every b in 0..positions.size {
+        if light.is_in_reach(positions[a], positions[b]) { @near[b].has(@of_sensor[a]) }
+      }
+    }
 }
 
 // Space is cut into cubes just over half the reach wide, and a zone is the sensors in one cube.
@@ -34,8 +47,16 @@ fn highest(a: Position, b: Position) -> Position {
 fn Zone.closest_to(self, position: Position) -> Position { highest(@low, lowest(position, @high)) }
 
 fn zones_by_cube(positions: [Position], light: Light) -> Map<Cube, Zone> {
+  claim every position in positions {
+    result.get(cube_of(position, light)) is some(zone) and zone.holds(position)
+  }
+
   var zones = Map<Cube, Zone>()
   for sensor, position in positions {
+    invariant every i in 0..sensor {
+      zones.get(cube_of(positions[i], light)) is some(zone) and zone.holds(positions[i])
+    }
+
     cube = cube_of(position, light)
     zone = zones.get(cube) else Zone { first: sensor, low: position, high: position }
     zones[cube] = Zone {
@@ -49,11 +70,42 @@ fn zones_by_cube(positions: [Position], light: Light) -> Map<Cube, Zone> {
 }
 
 fn zones_near(position: Position, zones: Map<Cube, Zone>, light: Light) -> List<Size> {
+  claim every other, zone in zones {
+    if are_close(other, cube_of(position, light))
+        and light.is_in_reach(zone.closest_to(position), position) {
+      result.has(zone.first)
+    }
+  }
+
   cube = cube_of(position, light)
   var near = List<Size>()
   for x in cube.x - 2..cube.x + 3 {
+    invariant every other, zone in zones {
+      if are_close(other, cube)
+          and other.x < x
+          and light.is_in_reach(zone.closest_to(position), position) {
+        near.has(zone.first)
+      }
+    }
+
     for y in cube.y - 2..cube.y + 3 {
+      invariant every other, zone in zones {
+        if are_close(other, cube)
+            and (other.x, other.y) < (x, y)
+            and light.is_in_reach(zone.closest_to(position), position) {
+          near.has(zone.first)
+        }
+      }
+
       for z in cube.z - 2..cube.z + 3 {
+        invariant every other, zone in zones {
+          if are_close(other, cube)
+              and (other.x, other.y, other.z) < (x, y, z)
+              and light.is_in_reach(zone.closest_to(position), position) {
+            near.has(zone.first)
+          }
+        }
+
         zone = zones.get(Cube { x, y, z }) else continue
         if light.reaches(zone.closest_to(position), position) { near.push(zone.first) }
       }
@@ -64,7 +116,21 @@ fn zones_near(position: Position, zones: Map<Cube, Zone>, light: Light) -> List<
 }
 
 pub fn Zones.new(positions: [Position], light: Light) -> Zones {
+  claim result.hide_nothing(positions, light)
+
   zones = zones_by_cube(positions, light)
+  prove every a in positions {
+    every b in positions {
+      if light.is_in_reach(a, b) {
+        are_close(cube_of(a, light), cube_of(b, light))
+          and light.is_in_reach(zones[cube_of(a, light)].closest_to(b), b)
+      }
+    }
+  } by {
+    cubes_in_reach_are_close(a, b, light)
+    box_is_no_farther(zones[cube_of(a, light)], a, b)
+  }
+
   Zones {
     of_sensor: positions.map(position => zones[cube_of(position, light)].first),
     near: positions.map(position => zones_near(position, zones, light)),

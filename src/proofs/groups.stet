@@ -5,10 +5,32 @@ spec fn are_joined(sets: graph.UnionFind, i: Int, j: Int) -> Bool {
   sets.smallest_in_set(i) == sets.smallest_in_set(j)
 }
 
-spec fn are_runs(joined_from: [Size], sets: graph.UnionFind) -> Bool {
-  every i, from in joined_from {
-    from <= i and every k in from..i { are_joined(sets, k, i) }
+spec fn only_merges(before: graph.UnionFind, after: graph.UnionFind) -> Bool {
+  every i: Int {
+    every j: Int {
+      if are_joined(before, i, j) { are_joined(after, i, j) }
+    }
   }
+}
+
+// `from` is a place on hit i's trail, and that trail's hits from there to i are in one set.
+spec fn is_run(from: Int, i: Int, zones: [Size], sets: graph.UnionFind) -> Bool {
+  0 <= from <= i < zones.size
+    and (from == 0 or zones[from - 1] == zones[i])
+    and every k in from..i {
+      if zones[k] == zones[i] { are_joined(sets, k, i) }
+    }
+}
+
+spec fn are_runs(joined_from: [Size], zones: [Size], sets: graph.UnionFind) -> Bool {
+  joined_from.size == zones.size and every i, from in joined_from { is_run(from, i, zones, sets) }
+}
+
+proof fn links_are_in_reach(earlier: Hit, later: Hit, positions: [Position], light: Light) {
+  require earlier.time <= later.time, are_linked(earlier, later, positions, light)
+  claim earlier.sensor < positions.size
+    and later.sensor < positions.size
+    and light.is_in_reach(positions[earlier.sensor], positions[later.sensor])
 }
 
 // Each hit is chained to the first of its set.
@@ -26,16 +48,15 @@ spec fn are_all_chained(
   }
 }
 
-// hits[at] is in one set with each of hits[from..at] that it's linked to.
+// hits[at] is in one set with each earlier hit that it's linked to.
 spec fn has_links(
   sets: graph.UnionFind,
   at: Int,
-  from: Int,
   hits: [Hit],
   positions: [Position],
   light: Light,
 ) -> Bool {
-  0 <= from and at < hits.size and every i in from..at {
+  at < hits.size and every i in 0..at {
     if are_linked(hits[i], hits[at], positions, light) { are_joined(sets, i, at) }
   }
 }
