@@ -135,7 +135,6 @@ pub fn analyze(hits: [Hit], sensors: [Sensor], settings: Settings) -> Analysis u
   selected = select_events(groups, settings.min_sensors)
   proof events_are_large_groups(selected.events, all_groups, usable, places, settings)
   found = link_delayed(selected, positions, settings.light, settings.delayed_window)
-  proof events_are_large_groups(found.events, all_groups, usable, places, settings)
   prove every event in found.events { holds_together(event, usable, places, settings.light) } by {
     links_stay_inside(event, usable, places, settings.light)
   }

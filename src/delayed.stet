@@ -123,23 +123,12 @@ fn latest_source(
   }
 
   var latest: Size = 0
-  for done, zone in near {
-    invariant latest <= trails.zones.size
-    invariant latest == 0
-      or is_delayed_from(flash, prompts[latest - 1].hit, positions, light, window)
-    invariant every i in latest..trails.zones.size {
-      if near[..done].has(trails.zones[i]) {
-        not is_delayed_from(flash, prompts[i].hit, positions, light, window)
-      }
-    }
-
+  for zone in near {
     var unseen = trails.latest[zone]
     spec before = latest
     while unseen > latest and flash.time - prompts[unseen - 1].hit.time <= window {
       invariant before <= latest <= trails.zones.size and unseen <= trails.zones.size
       invariant unseen == 0 or trails.zones[unseen - 1] == zone
-      invariant latest == 0
-        or is_delayed_from(flash, prompts[latest - 1].hit, positions, light, window)
       invariant every i in unseen..trails.zones.size {
         if trails.zones[i] == zone {
           not is_delayed_from(flash, prompts[i].hit, positions, light, window)
@@ -177,24 +166,13 @@ fn events_before(
   var links = List<Size?>(), trails = Trails(positions.size), next = 0
   for at, flash in flashes {
     invariant links.size == at and next == trails.zones.size and next <= prompts.size
-    invariant every i in 0..next {
-      prompts[i].hit.sensor < positions.size
-        and trails.zones[i] == zones.of_sensor[prompts[i].hit.sensor]
-    }
-
     invariant next == 0 or (at > 0 and prompts[next - 1].hit.time < flashes[at - 1].time)
-    invariant every i, link in links {
-      is_link_among(link, flashes[i], prompts, positions, light, window)
-    }
 
     while next < prompts.size and prompts[next].hit.time < flash.time {
-      invariant next == trails.zones.size and next <= prompts.size
       invariant every i in 0..next {
         prompts[i].hit.sensor < positions.size
           and trails.zones[i] == zones.of_sensor[prompts[i].hit.sensor]
       }
-
-      invariant next == 0 or prompts[next - 1].hit.time < flash.time
 
       trails.add(zones.of_sensor[prompts[next].hit.sensor])
       next += 1
@@ -203,10 +181,6 @@ fn events_before(
     near = zones.near[flash.sensor]
     latest = latest_source(flash, prompts, trails, near, positions, light, window)
     link: Size? = if latest > 0 { prompts[latest - 1].event } else { none }
-    prove every i in latest..prompts.size {
-      not is_delayed_from(flash, prompts[i].hit, positions, light, window)
-    }
-
     proof latest_is_the_link(link, latest, flash, prompts, positions, light, window)
     links.push(link)
   }

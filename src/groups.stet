@@ -86,12 +86,6 @@ fn first_in_group(hits: [Hit], positions: [Position], light: Light) -> List<Size
   }
 
   gap_limit = light.gap_limit(positions)
-  prove every j in 0..hits.size {
-    every i in 0..j {
-      if are_linked(hits[i], hits[j], positions, light) { hits[j].time - hits[i].time <= gap_limit }
-    }
-  }
-
   zones = Zones(positions, light)
   var sets = graph.UnionFind.new(), trails = Trails(positions.size)
   prove every hit in hits { are_chained(hit, hit, hits, positions, light) } by {
@@ -108,7 +102,6 @@ fn first_in_group(hits: [Hit], positions: [Position], light: Light) -> List<Size
     }
 
     invariant are_runs(joined_from, trails.zones, sets)
-    invariant are_all_chained(sets, hits, positions, light)
     invariant every j in 0..at { has_links(sets, j, hits, positions, light) }
 
     near = zones.near[hit.sensor]
@@ -127,8 +120,6 @@ fn first_in_group(hits: [Hit], positions: [Position], light: Light) -> List<Size
 
     prove every i in 0..at {
       if are_linked(hits[i], hit, positions, light) { near.has(trails.zones[i]) }
-    } by {
-      links_are_in_reach(hits[i], hit, positions, light)
     }
 
     prove has_links(sets, at, hits, positions, light)

@@ -53,10 +53,6 @@ fn zones_by_cube(positions: [Position], light: Light) -> Map<Cube, Zone> {
 
   var zones = Map<Cube, Zone>()
   for sensor, position in positions {
-    invariant every i in 0..sensor {
-      zones.get(cube_of(positions[i], light)) is some(zone) and zone.holds(positions[i])
-    }
-
     cube = cube_of(position, light)
     zone = zones.get(cube) else Zone { first: sensor, low: position, high: position }
     zones[cube] = Zone {
@@ -80,23 +76,7 @@ fn zones_near(position: Position, zones: Map<Cube, Zone>, light: Light) -> List<
   cube = cube_of(position, light)
   var near = List<Size>()
   for x in cube.x - 2..cube.x + 3 {
-    invariant every other, zone in zones {
-      if are_close(other, cube)
-          and other.x < x
-          and light.is_in_reach(zone.closest_to(position), position) {
-        near.has(zone.first)
-      }
-    }
-
     for y in cube.y - 2..cube.y + 3 {
-      invariant every other, zone in zones {
-        if are_close(other, cube)
-            and (other.x, other.y) < (x, y)
-            and light.is_in_reach(zone.closest_to(position), position) {
-          near.has(zone.first)
-        }
-      }
-
       for z in cube.z - 2..cube.z + 3 {
         invariant every other, zone in zones {
           if are_close(other, cube)

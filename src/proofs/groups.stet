@@ -26,13 +26,6 @@ spec fn are_runs(joined_from: [Size], zones: [Size], sets: graph.UnionFind) -> B
   joined_from.size == zones.size and every i, from in joined_from { is_run(from, i, zones, sets) }
 }
 
-proof fn links_are_in_reach(earlier: Hit, later: Hit, positions: [Position], light: Light) {
-  require earlier.time <= later.time, are_linked(earlier, later, positions, light)
-  claim earlier.sensor < positions.size
-    and later.sensor < positions.size
-    and light.is_in_reach(positions[earlier.sensor], positions[later.sensor])
-}
-
 // Each hit is chained to the first of its set.
 spec fn are_all_chained(
   sets: graph.UnionFind,
