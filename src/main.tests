@@ -44,6 +44,17 @@ test "the report has the events, the live time and a count of every kind of hit"
   })
 }
 
+test "columns that are ignored may share a name" with scenarios {
+  with_tool(() => {
+    expected = run_command("{usual} hits")
+    write_file(
+      "sensors",
+      "sensor,x_m,error,y_m,error,z_m,error,cable_delay_ns\nB,0,1,0,1,30,2,1000\nA,0,1,0,1,0,2,100\n",
+    )
+    expect run_command("{usual} hits") == expected
+  })
+}
+
 // Rows for `count` hits on sensor A, which are `step` ns apart.
 fn hits_on_a(count: Size, from: Int, step: Int) -> Text {
   List.filled_by(count, i => "A,{from + i * step}\n").join("")
