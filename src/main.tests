@@ -55,6 +55,34 @@ test "columns that are ignored may share a name" with scenarios {
   })
 }
 
+// Puts the columns in a random order, among up to five others with all sorts of names and cells.
+fn among_other_columns(take columns: List<List<Text>>, edit rng: random.Rng) -> Text {
+  names: List<Text> = ["error", "error", " error", "", "time", "\"a, b\""]
+  cells: List<Text> = ["", "7", "sensor", "µs", "\"a, b\"", "\"12\"\"\"", "\"two\nlines\""]
+  height = columns[0].size
+  for _ in 0..rng.below(6) {
+    columns.push(List.filled_by(height, row => {
+      if row == 0 { names[rng.below(names.size)] } else { cells[rng.below(cells.size)] }
+    }))
+  }
+
+  rng.shuffle(edit columns)
+  List.filled_by(height, row => columns.map(column => column[row]).join(",")).join("\n")
+}
+
+test "other columns, and the order of the columns, change nothing" (seed: u64) with scenarios {
+  var rng = random.new(seed)
+  with_tool(() => {
+    expected = run_command("{usual} hits")
+    hits = among_other_columns([["sensor", "B", "A"], ["time_ns", "1600", "600"]], edit rng)
+    busy =
+      among_other_columns([["sensor", "B"], ["start_ns", "51000"], ["end_ns", "52000"]], edit rng)
+    write_file("hits", hits)
+    write_file("busy", busy)
+    expect run_command("{usual} hits") == expected
+  })
+}
+
 // Rows for `count` hits on sensor A, which are `step` ns apart.
 fn hits_on_a(count: Size, from: Int, step: Int) -> Text {
   List.filled_by(count, i => "A,{from + i * step}\n").join("")
