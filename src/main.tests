@@ -228,6 +228,11 @@ test "a mistake in a file is reported with its line, and nothing is printed" wit
 
     expect_refused("hits", "", "hits: there's no header")
     expect_refused("hits", "A,600\n", "hits:1: the header has no column sensor")
+    expect_refused(
+      "hits",
+      "sensor,time_ns,{each("", " ")}time_ns\nA,5,6\n",
+      "hits:1: the header has more than one column time_ns",
+    )
     expect_refused("hits", "sensor,time_ns\n\nC,5\n", "hits:3: there's no sensor C")
     expect_refused("hits", "sensor,time_ns\nA,1.5\n", "hits:2: time_ns: must be a whole number")
     expect_refused("hits", "sensor,time_ns\n\"A,5\nB,6\n", "hits:2: a quote isn't closed")

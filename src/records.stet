@@ -12,14 +12,21 @@ pub data BadRecord { message: Text }
 // This doesn't wait for a record, or a file with one hit and no header would pass as empty.
 fn check_header<T: csv.Csv>(names: [Text]) {
   for column in csv.column_names<T>() {
-    if not names.any(name => name.trim() == column) {
+    count = names.count(name => name.trim() == column)
+    if count == 0 {
       fail BadRecord { message: "the header has no column {column}" }
+    }
+
+    if count > 1 {
+      fail BadRecord { message: "the header has more than one column {column}" }
     }
   }
 }
 
 pub fn each_record<T: csv.Csv + Owned>(file: cli.FileOrDash, handle: fn(T) fails BadRecord) {
-  var rows = csv.named_line_reader(','), line_number = 0
+  // Only the columns that are read need names of their own, and check_header sees to those.
+  header_rules = csv.HeaderRules { duplicate_names: :first }
+  var rows = csv.named_line_reader_with(csv.Options { header_rules }), line_number = 0
   {
     io.reader_or_stdin(file.path()).each_line(line => {
       line_number += 1
