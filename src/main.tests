@@ -259,6 +259,14 @@ test "a mistake in a file is reported with its line, and nothing is printed" wit
   })
 }
 
+test "a mistake in a row of several lines is reported at the row's first line" with scenarios {
+  (header, note) = ("sensor,time_ns,note\n", "\"one\ntwo\"\n")
+  with_tool(() => {
+    expect_refused("hits", "{header}A,5,{note}\nC,5,{note}", "hits:5: there's no sensor C")
+    expect_refused("hits", "{header}A,x,{note}", "hits:2: time_ns: must be a whole number")
+  })
+}
+
 test "settings that make no sense are refused" with scenarios {
   (option, message) = each(
     ("--min-sensors 1", "--min-sensors: must be at least 2, since one sensor never makes an event"),
