@@ -264,6 +264,10 @@ test "a mistake in a row of several lines is reported at the row's first line" w
   with_tool(() => {
     expect_refused("hits", "{header}A,5,{note}\nC,5,{note}", "hits:5: there's no sensor C")
     expect_refused("hits", "{header}A,x,{note}", "hits:2: time_ns: must be a whole number")
+
+    // A quote that's left open takes in the rest of the file, until the row is too long.
+    rest = "B,6,{"x".repeat(1000)}\n".repeat(1100)
+    expect_refused("hits", "{header}A,5,\"open\n{rest}", "hits:2: a row is too long")
   })
 }
 

@@ -26,31 +26,29 @@ fn check_header<T: csv.Csv>(names: [Text]) {
 pub fn each_record<T: csv.Csv + Owned>(file: cli.FileOrDash, handle: fn(T) fails BadRecord) {
   // Only the columns that are read need names of their own, and check_header sees to those.
   header_rules = csv.HeaderRules { duplicate_names: :first }
-  var rows = csv.named_line_reader_with(csv.Options { header_rules }), line_number = 0
+  var rows = csv.named_line_reader_with(csv.Options { header_rules })
   {
     io.reader_or_stdin(file.path()).each_line(line => {
-      line_number += 1
       had_header = not rows.names.is_empty()
       match rows.add_line(line) {
         :row => handle(rows.decode<T>(csv.RecordOptions { trim_cells: true }))
-        :invalid(kind) => fail BadRecord { message: "{kind.message()}" }
+        :invalid(kind) => fail csv.ParseError { line: rows.error_line(), kind }
         :need_input => if not had_header and not rows.names.is_empty() {
           check_header<T>(rows.names)
         }
       }
     })
+
+    if rows.end() is :invalid(kind) { fail csv.ParseError { line: rows.error_line(), kind } }
   } catch e {
     fail BadInput {
       message: match e {
         io.Error(error) => "{error.unquoted()}"
-        BadRecord(bad) => "{file.text()}:{line_number}: {bad.message}"
-        csv.RecordError(bad) => "{file.text()}:{line_number}: {bad.column}: {bad.message}"
+        csv.ParseError(bad) => "{file.text()}:{bad.line}: {bad.kind.message()}"
+        BadRecord(bad) => "{file.text()}:{rows.line}: {bad.message}"
+        csv.RecordError(bad) => "{file.text()}:{rows.line}: {bad.column}: {bad.message}"
       },
     }
-  }
-
-  if rows.end() is :invalid(kind) {
-    fail BadInput { message: "{file.text()}:{rows.error_line()}: {kind.message()}" }
   }
 
   if rows.names.is_empty() {
