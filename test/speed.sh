@@ -66,3 +66,12 @@ for sensors in strings tanks; do
     done
   done
 done
+
+# A dead sensor with a placeholder for its position is far from the rest, but has no hit to link.
+{ cat tanks; echo dead,0,0,-9999999,0; } > with_dead
+awk 'BEGIN {
+  print "sensor,time_ns"
+  for (i = 0; i < 400000; i++) printf "s%d,%d\n", i * 7919 % 5000, i * 1000
+}' > noise
+flashes --sensors with_dead --end-ns 400000000 noise
+expect_line 'noise +400000'
