@@ -69,6 +69,17 @@ fn join_zone(
   }
 }
 
+// Leaves out the sensors that have no hits, so that one far away can't lengthen every search.
+fn positions_heard(hits: [Hit], positions: [Position]) -> List<Position> {
+  claim every hit in hits {
+    hit.sensor < positions.size and result.has(positions[hit.sensor])
+  }
+
+  var sensors = Set<Size>()
+  for hit in hits { _ = sensors.add(hit.sensor) }
+  sensors.map(sensor => positions[sensor])
+}
+
 // For each hit, returns the index of the first hit in its group.
 fn first_in_group(hits: [Hit], positions: [Position], light: Light) -> List<Size> {
   proved require is_in_time_order(hits)
@@ -85,7 +96,7 @@ fn first_in_group(hits: [Hit], positions: [Position], light: Light) -> List<Size
     }
   }
 
-  gap_limit = light.gap_limit(positions)
+  gap_limit = light.gap_limit(positions_heard(hits, positions))
   zones = Zones(positions, light)
   var sets = graph.UnionFind.new(), trails = Trails(positions.size)
   prove every hit in hits { are_chained(hit, hit, hits, positions, light) } by {
