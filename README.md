@@ -66,7 +66,7 @@ finished analysis, before it's counted or printed. They hold for every run that 
 - **Accounts** (src/analysis.stet, as are the rest). Each hit belongs to at most one event. Every
   hit gets just one fate, and none is made up.
 - **Time.** Live and blind time total the run, and a nanosecond is live exactly when enough sensors
-  aren't busy.
+  aren't busy. Every other nanosecond of the run is blind.
 - **Hits that are set aside.** A hit is an `echo`, `outside_run`, `while_busy` or `while_blind`
   exactly when steps 2 and 3 say so. Every other hit is in an event or is `noise`. So no event has a
   hit from outside the run, from blind time or from a busy sensor, and events never hold two hits

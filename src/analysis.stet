@@ -64,6 +64,11 @@ pub fn analyze(hits: [Hit], sensors: [Sensor], settings: Settings) -> Analysis u
     result.timeline.live.covers(time) == is_live(time, sensors, settings)
   }
 
+  claim every time: Time {
+    result.timeline.blind.covers(time)
+      == (settings.run.start <= time < settings.run.end and not is_live(time, sensors, settings))
+  }
+
   // Events have only hits from live time, on sensors that were listening.
   claim every hit: Hit {
     if appearances(hit, result.events) > 0 {

@@ -49,6 +49,11 @@ pub fn screen(hits: [Hit], sensors: [Sensor], settings: Settings) -> Screened {
     result.timeline.live.covers(time) == is_live(time, sensors, settings)
   }
 
+  claim every time: Time {
+    result.timeline.blind.covers(time)
+      == (settings.run.start <= time < settings.run.end and not is_live(time, sensors, settings))
+  }
+
   claim every hit: Hit {
     result.echoes.count_of(hit)
       == hits.count_of(hit) - without_echoes(hits, settings.echo_window).count_of(hit)
