@@ -125,9 +125,7 @@ fn latest_source(
   var latest: Size = 0
   for zone in near {
     var unseen = trails.latest[zone]
-    spec before = latest
     while unseen > latest and flash.time - prompts[unseen - 1].hit.time <= window {
-      invariant before <= latest <= trails.zones.size and unseen <= trails.zones.size
       invariant unseen == 0 or trails.zones[unseen - 1] == zone
       invariant every i in unseen..trails.zones.size {
         if trails.zones[i] == zone {

@@ -126,8 +126,9 @@ proof fn travel_is_bounded(light: Light, a: Position, b: Position, gap: Int, mil
   require millimeters >= 0, square_millimeters(a, b) <= squared(millimeters)
   claim (gap - light.tolerance) * nanometers_per_ns <= millimeters * light.refractive_index.units
 
-  // Scale the bound on the distance by the index, and then take square roots.
   index = light.refractive_index.units
+
+  // Scale the bound on the distance by the index, and then take square roots.
   mul_monotonic(square_millimeters(a, b), squared(millimeters), squared(index))
   roots_keep_order((gap - light.tolerance) * nanometers_per_ns, millimeters * index)
 }
