@@ -12,10 +12,16 @@ SPEC.md is a brief, so each of these was decided here. Each changes the physics.
    event's first hits could blind the detector to the rest of it.
 4. **Which clock are the times on?** Hits and busy periods are stamped at the readout's end of the
    cable, so both lose the cable delay. The run's start and end are times at the sensors, and each
-   sensor is taken to be recorded for all of the run unless a busy period says otherwise.
+   sensor is taken to be recorded for all of the run unless a busy period says otherwise. So a dead
+   sensor, or one whose file of hits was left out, counts toward live time.
 5. **Do hits in blind time make events?** No, so that events divided by live time is a fair rate.
 6. **What are the detector's real settings?** The defaults are guesses for a small detector in water.
-   A large one needs `--reach-m` and a higher `--min-sensors`.
+   A large one needs `--reach-m` and a higher `--min-sensors`. Without them, 2 million hits of pure
+   noise on 5,000 sensors make 96 events, and nothing warns of it.
+7. **Should a file whose last line has no line ending be refused?** It's accepted, as CSV allows. So
+   a file that was cut short in its last number gives a wrong time or cable delay, with no warning.
+8. **Should a hit that's set aside still have echoes?** It does, since the sensor did fire. So a hit
+   just before a busy period ends, or before the run starts, can cost an event in live time.
 
 ## Rules that must always hold
 1. Each hit belongs to at most one event, and no hit goes missing from the accounts.
@@ -33,9 +39,10 @@ SPEC.md is a brief, so each of these was decided here. Each changes the physics.
 - Events are numbered by their first hits. Hits at the same time go in the order of their sensors'
   names, which also settles which of two prompt hits is the latest.
 - A hit that's given twice counts once, and its repeat is an echo. A sensor listed twice is refused.
-- A hit that's set aside, as one from before the run is, can still have echoes.
 - A stray hit during an event, after its first hit, is delayed too.
 - A group or a delayed link can reach across blind time.
 - `--min-listening` can't be below `--min-sensors`, since no event could be seen in such live time.
 - Any bad row, such as one for an unknown sensor, stops the run before anything is printed. So does
-  a file with no header, even an empty one.
+  a file with no header, even an empty one, or a header that repeats a column that's read.
+- Ignored columns still have to be valid CSV, in UTF-8. A quoted cell may run over several lines,
+  and a row may be up to 1 MiB.

@@ -52,7 +52,8 @@ Times are whole nanoseconds, and can be Unix time. A period includes its start b
 
 With `--reach-m`, steps 4 and 6 never link sensors that are farther apart than that. **Set it for a
 large detector,** to about the distance that light survives, and raise `--min-sensors`. Otherwise
-the noise of thousands of sensors chains together into very long events.
+the noise of thousands of sensors chains together into very long events, and one sensor that's very
+far from the rest can make a run slow.
 
 A run is held in memory. Ten million hits on 5,000 sensors take about 6 seconds and 1.4 GB.
 
@@ -79,7 +80,8 @@ finished analysis, before it's counted or printed. They hold for every run that 
   hit that step 6 would link is left as noise.
 
 These are only tested:
-- Reading CSV into rows, including that good input is accepted and bad input is refused.
+- Reading CSV into rows: that no row is skipped, that good input is accepted, and that bad input,
+  such as a row for an unknown sensor, is refused.
 - The options and their defaults, and that main passes them and the input on to the analysis.
 - All that's printed: the report's counts, each event's start, duration and counts, and the tables.
 - That a run finishes, and how long it takes.
@@ -87,4 +89,5 @@ These are only tested:
 The tests compare all four outputs with a slow, separate model, on random runs that are split into
 files at random. Some runs are small and crowded. Others have up to 40 sensors over hundreds of
 meters, with hits at the limit of light's travel time. A script runs the built program on 1.5
-million hits. Overflow and indexes are checked at run time.
+million hits, and another limits its time on bright events, over several layouts and reaches.
+Overflow and indexes are checked at run time.

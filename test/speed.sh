@@ -1,6 +1,6 @@
 #!/bin/sh
-# Bright events mustn't stall the built program, $PROGRAM. On a build that isn't optimized, most runs
-# here need under a second, and the slowest 4 s. The limit is on processor time.
+# Bright events mustn't stall the built program, $PROGRAM. On a build that isn't optimized, most
+# runs here need under a second, and the slowest 4 s. The limit is on processor time.
 set -eu
 
 # 100 strings of 50 sensors, in 10 rows. The strings are 125 m apart.
@@ -54,7 +54,8 @@ expect_line 'noise +50000'
 awk 'BEGIN {
   print "sensor,x_m,y_m,z_m,cable_delay_ns"
   for (s = 0; s < 5000; s++)
-    printf "s%d,%d,%d,%d,0\n", s, int(s / 500) * 12 + int(s / 2500) * 48, int(s / 50) % 10 * 5, s % 50
+    printf "s%d,%d,%d,%d,0\n", s, int(s / 500) * 12 + int(s / 2500) * 48,
+      int(s / 50) % 10 * 5, s % 50
 }' > tanks
 bright 3000 5000 200 > east
 
