@@ -1,27 +1,7 @@
 # Notes
 
 ## Open questions for the owner
-SPEC.md is a brief, so each of these was decided here. Each changes the physics.
-
-1. **What is "close enough for light to connect them"?** Two hits on different sensors connect if
-   the gap between them is *at most* light's travel time between the sensors, plus a tolerance. One
-   flash between two sensors reaches both at once, so a shorter gap counts too.
-2. **Is a delayed flash a single hit, or a second event?** Both are linked. A stray hit joins the
-   earlier event as a delayed hit. A second event stays an event, and says which one it follows.
-3. **Is a sensor listening during its echo window?** Yes: only busy periods stop it. Otherwise an
-   event's first hits could blind the detector to the rest of it.
-4. **Which clock are the times on?** Hits and busy periods are stamped at the readout's end of the
-   cable, so both lose the cable delay. The run's start and end are times at the sensors, and each
-   sensor is taken to be recorded for all of the run unless a busy period says otherwise. So a dead
-   sensor, or one whose file of hits was left out, counts toward live time.
-5. **Do hits in blind time make events?** No, so that events divided by live time is a fair rate.
-6. **What are the detector's real settings?** The defaults are guesses for a small detector in water.
-   A large one needs `--reach-m` and a higher `--min-sensors`. Without them, 2 million hits of pure
-   noise on 5,000 sensors make 96 events, and nothing warns of it.
-7. **Should a file whose last line has no line ending be refused?** It's accepted, as CSV allows. So
-   a file that was cut short in its last number gives a wrong time or cable delay, with no warning.
-8. **Should a hit that's set aside still have echoes?** It does, since the sensor did fire. So a hit
-   just before a busy period ends, or before the run starts, can cost an event in live time.
+None.
 
 ## Rules that must always hold
 1. Each hit belongs to at most one event, and no hit goes missing from the accounts.
@@ -33,8 +13,35 @@ SPEC.md is a brief, so each of these was decided here. Each changes the physics.
 7. Hits that light can connect are grouped together, and no others are.
 8. A group is an event exactly when it has `--min-sensors` different sensors.
 9. A hit is set aside only for the reason that its fate names, and the report counts it there.
+10. A slide has each `prompt`, `delayed` and `noise` hit exactly once, on its own sensor, and never
+    outside the run, in blind time or while that sensor is busy.
+11. Slides never change the real events, any hit's fate or the live time.
+12. Splitting the input into different files, in any order, never changes the slides.
 
 ## Other rules
+The owner has settled these eight:
+- Two hits on different sensors connect if their gap is *at most* light's travel time between the
+  sensors, plus a tolerance. A shorter gap counts too.
+- A delayed flash may be a stray hit, which joins the earlier event, or a second event, which stays
+  an event and says which one it follows.
+- A sensor is listening during its echo window. Only busy periods stop it.
+- Hits and busy periods both lose the cable delay, and the run's start and end don't. A sensor listens
+  for all of the run unless it's marked busy, even if it's dead or its file of hits was left out.
+- Hits in blind time make no events.
+- The defaults suit a small detector in water. `--reach-m` is optional, and nothing warns without it.
+- A file's last line needs no line ending, so a file that's cut short may be accepted.
+- A hit that's set aside still has echoes, which can cost an event in live time.
+
+For time slides:
+- In slide k, sensor i's hits move k × i × `--slide-ns` later round the ring of that sensor's usable
+  time. Sensors count from 0, with or without hits, in the byte order of their names: 10 is before 9.
+- Moved hits make events as real ones do, in ordinary time, with no echoes and no delayed flashes. So
+  a slide's event may hold two hits of one sensor that are within the echo window.
+- The chance for m sensors is the slides' events with at least m, over the number of slides.
+- Slides × sensors × step may equal the live time, and is refused above it, whatever is printed. That
+  needs the input, so a mistake in the input is reported first.
+
+And the rest:
 - An event's start, duration and sensor count come from its prompt hits alone.
 - Events are numbered by their first hits. Hits at the same time go in the order of their sensors'
   names, which also settles which of two prompt hits is the latest.
