@@ -2,18 +2,22 @@
 import cli
 import io
 import system
-import ./analysis { analyze }
+import ./analysis { Analysis, analyze }
+import ./detector { Sensor }
 import ./events { MinSensors }
 import ./input { read_input }
 import ./light { Distance, Light, RefractiveIndex }
 import ./report { report }
 import ./run_settings { Settings }
+import ./slides { SlideCount, Slides, Step }
 import ./spans { Span }
 import ./tables
 import ./times { Timestamp, Window }
 
+const default_step = 10_000
+
 type Files = List<cli.FileOrDash> where it.size > 0
-type Output = report | events | hits | periods
+type Output = report | events | hits | periods | slides
 
 // Builds particle events from light sensors' hits, and measures the detector's live time.
 data Options {
@@ -30,9 +34,13 @@ data Options {
   reach_m: Distance?,  // never link sensors that are farther apart than this
   echo_ns: Window = 100,  // how long after a hit its sensor may echo
   delayed_ns: Window = 10_000,  // how long after an event a flash is linked to it
+  slides: SlideCount?,  // make this many time slides, to count the events that are chance
+  slide_ns: Step?,  // the slides' step (default: 10000)
 }
   where start_ns < end_ns, "--end-ns must be after --start-ns",
-    (min_listening else min_sensors) >= min_sensors, "--min-listening can't be below --min-sensors"
+    (min_listening else min_sensors) >= min_sensors, "--min-listening can't be below --min-sensors",
+    slides is not none or slide_ns is none, "--slide-ns needs --slides",
+    slides is not none or print != :slides, "--print slides needs --slides"
 
 Options is cli.Cli { hits as "HITS", print as "--print" }
 
@@ -47,6 +55,10 @@ fn Options.settings(self) -> Settings {
   }
 }
 
+fn Options.time_slides(self, analysis: Analysis, sensors: [Sensor]) -> Slides? {
+  Slides(try @slides, @slide_ns else default_step, analysis, sensors, @settings())
+}
+
 fn main() -> u8 {
   options = cli.read<Options>("flashes") catch e { return cli.report(e) }
   input = read_input(options.sensors, options.busy, options.hits) catch e {
@@ -55,12 +67,22 @@ fn main() -> u8 {
 
   settings = options.settings()
   analysis = analyze(input.hits, input.sensors, settings)
+  time_slides = options.time_slides(analysis, input.sensors) catch e {
+    return cli.report(
+      cli.invalid(
+        "flashes",
+        "--slides * sensors * --slide-ns is more than the live time. Slides that fit: {e.fit}",
+      )
+    )
+  }
+
   {
     match options.print {
       :report => io.write_stdout(report(analysis, settings.run, input.hits.size))
       :events => tables.print_events(analysis.events)
       :hits => tables.print_hits(analysis, input.sensors)
       :periods => tables.print_periods(analysis.timeline)
+      :slides => tables.print_slides(time_slides else panic("the options need --slides"))
     }
   } catch e {
     return io.report(3, "flashes: the output is incomplete: {e}")

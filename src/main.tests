@@ -1,7 +1,7 @@
 // These tests run the real main on a simulated machine.
 import random
 import server/scenarios { CommandResult, run_command, start_command, write_file }
-import ./model { World }
+import ./model { World, expected_slides }
 
 const sensor_header = "sensor,x_m,y_m,z_m,cable_delay_ns\n"
 const usual = "--sensors sensors --busy busy --start-ns 0 --end-ns 100000"
@@ -277,6 +277,12 @@ test "settings that make no sense are refused" with scenarios {
     ("--min-sensors 3 --min-listening 2", "--min-listening can't be below --min-sensors"),
     ("--end-ns 0", "--end-ns must be after --start-ns"),
     ("--refractive-index 0.9", "--refractive-index must be 1 to 10"),
+    ("--slides 0", "--slides must be 1 to 1000"),
+    ("--slides 1001", "--slides must be 1 to 1000"),
+    ("--slides 1 --slide-ns 0", "--slide-ns must be 1 to 100000000000000000"),
+    ("--slides 1 --slide-ns 100000000000000001", "--slide-ns must be 1 to 100000000000000000"),
+    ("--slide-ns 10000", "--slide-ns needs --slides"),
+    ("--print slides", "--print slides needs --slides"),
   )
 
   with_tool(() => {
@@ -287,7 +293,7 @@ test "settings that make no sense are refused" with scenarios {
 
 test "lost output is an error" with scenarios {
   with_tool(() => {
-    process = start_command("{usual} hits")
+    process = start_command("{usual} {each("", "--slides 2 --print slides ")}hits")
     process.close_output()
     expect process.wait_for_exit(1m) == 3
   })
@@ -302,14 +308,17 @@ fn scatter(name: Str, header: Str, take lines: List<Text>, edit rng: random.Rng)
   List.filled_by(files.size, index => "{name}{index}")
 }
 
-// Splits the world's input into files at random, and compares every output with the model's.
+// Splits the world's input into files at random, and returns the command that reads them.
+fn scattered(world: World, edit rng: random.Rng) -> Text {
+  sensors = scatter("sensors", sensor_header, world.sensor_lines(), edit rng).join(" --sensors ")
+  busy = scatter("busy", "sensor,start_ns,end_ns\n", world.busy_lines(), edit rng).join(" --busy ")
+  hits = scatter("hits", "sensor,time_ns\n", world.hit_lines(), edit rng).join(" ")
+  "{world.options()} --sensors {sensors} --busy {busy} {hits}"
+}
+
 fn expect_matches_model(world: World, edit rng: random.Rng) {
   with_tool(() => {
-    sensors = scatter("sensors", sensor_header, world.sensor_lines(), edit rng).join(" --sensors ")
-    busy =
-      scatter("busy", "sensor,start_ns,end_ns\n", world.busy_lines(), edit rng).join(" --busy ")
-    hits = scatter("hits", "sensor,time_ns\n", world.hit_lines(), edit rng).join(" ")
-    command = "{world.options()} --sensors {sensors} --busy {busy} {hits} --print"
+    command = "{scattered(world, edit rng)} --print"
     expect run_command("{command} hits") == CommandResult { stdout: world.expected_hits() }
     expect run_command("{command} events") == CommandResult { stdout: world.expected_events() }
     expect run_command("{command} periods") == CommandResult { stdout: world.expected_periods() }
@@ -331,4 +340,113 @@ test "a wide detector's run matches the model, however it's split" (seed: u64) w
   var rng = random.new(seed)
   world = World.wide(edit rng)
   expect_matches_model(world, edit rng)
+}
+
+fn too_many_slides(fit: Int) -> CommandResult {
+  message = "--slides * sensors * --slide-ns is more than the live time. Slides that fit: {fit}"
+  CommandResult { exit_code: 2, stderr: "flashes: {message} (see --help)\n" }
+}
+
+fn expect_slides_match_model(world: World, edit rng: random.Rng) {
+  // The step goes up to the first that's too long.
+  (slides, live) = (1 + rng.below(4), world.live_times().size)
+  step = 1 + rng.below(live / (slides * world.sensors.size) + 1)
+  with_tool(() => {
+    command = "{scattered(world, edit rng)} --slides {slides} --slide-ns {step} --print"
+    if slides * world.sensors.size * step > live {
+      expect run_command("{command} slides") == too_many_slides(live / (world.sensors.size * step))
+      return
+    }
+
+    events = world.slide_events(slides, step)
+    expect run_command("{command} slides") == CommandResult { stdout: expected_slides(events) }
+    expect run_command("{command} hits") == CommandResult { stdout: world.expected_hits() }
+    expect run_command("{command} periods") == CommandResult { stdout: world.expected_periods() }
+  })
+}
+
+test "a crowded run's slides match the model, however it's split" (seed: u64) with scenarios {
+  var rng = random.new(seed)
+  world = World.crowded(edit rng)
+  expect_slides_match_model(world, edit rng)
+}
+
+test "a wide detector's slides match the model, however it's split" (seed: u64) with scenarios {
+  var rng = random.new(seed)
+  world = World.wide(edit rng)
+  expect_slides_match_model(world, edit rng)
+}
+
+const in_a_row = "A,0,0,0,0 B,10,0,0,0 C,20,0,0,0"
+const slide_header = "slide,start_ns,duration_ns,sensors,prompt_hits\n"
+
+// Each file's rows are given with spaces between them. The run starts at 0.
+fn run_rows(options: Str, sensors: Str, hits: Str, busy: Str = "") -> CommandResult {
+  write_file("sensors", "{sensor_header}{sensors.replace(" ", "\n")}\n")
+  write_file("hits", "sensor,time_ns\n{hits.replace(" ", "\n")}\n")
+  write_file("busy", "sensor,start_ns,end_ns\n{busy.replace(" ", "\n")}\n")
+  run_command("--sensors sensors --busy busy --start-ns 0 {options} hits")
+}
+
+test "hits slide in corrected time, by their names' order and the default step" with scenarios {
+  with_tool(() => {
+    expect run_rows(
+      "--end-ns 30000 --slides 1 --print slides",
+      "9,10,0,0,300 X,20,0,0,0 10,0,0,0,40",
+      "10,5040 9,25320 10,30030 9,20305",
+    ) == CommandResult { stdout: "{slide_header}1,5000,20,2,2\n" }
+  })
+}
+
+test "a slide skips blind and busy time, and leaves out their hits" with scenarios {
+  with_tool(() => {
+    expect run_rows(
+      "--end-ns 10000 --slides 1 --slide-ns 1000 --print slides",
+      in_a_row,
+      "B,1800 A,2800 A,3800 A,4320 B,3600 A,5000",
+      busy: "A,2000,3000 C,2000,3000 B,3500,4000",
+    ) == CommandResult { stdout: "{slide_header}1,4300,20,2,2\n" }
+  })
+}
+
+test "a sensor that's mostly busy slides several laps" with scenarios {
+  with_tool(() => {
+    expect run_rows(
+      "--end-ns 10000 --slides 2 --slide-ns 1000 --print slides",
+      in_a_row,
+      "C,6100 A,5950 A,6650",
+      busy: "C,0,6000 C,6700,10000",
+    ) == CommandResult { stdout: "{slide_header}1,5950,50,2,2\n2,6600,50,2,2\n" }
+  })
+}
+
+test "hits that a slide brings together aren't echoes" with scenarios {
+  with_tool(() => {
+    expect run_rows(
+      "--end-ns 10000 --slides 1 --slide-ns 1000 --print slides",
+      in_a_row,
+      "B,0 B,9999 A,1000",
+    ) == CommandResult { stdout: "{slide_header}1,999,1,2,3\n" }
+  })
+}
+
+test "slides may just fill the live time, whatever is printed" with scenarios {
+  print = each(Output.all).name
+  options = "--end-ns 10000 --slides 3 --slide-ns 1000 --print {print}"
+  with_tool(() => {
+    expect run_rows(options, in_a_row, "A,5000 B,5010", "A,0,1000 B,0,1000").exit_code == 0
+    expect run_rows(options, in_a_row, "A,5000 B,5010", "A,0,1001 B,0,1001") == too_many_slides(2)
+    expect run_rows(options, in_a_row, "A,5000 B,5010", "A,0,10000 B,0,10000") == too_many_slides(0)
+  })
+}
+
+test "the longest run takes the longest step" with scenarios {
+  (last, step) = (4_000_000_000_000_000_000, 100_000_000_000_000_000)
+  options = "--start-ns -{last} --end-ns {last} --slide-ns {step} --print slides --slides"
+  hits = "C,{last - 1} A,{52 * step - last}"
+  with_tool(() => {
+    expect run_rows("{options} 26", in_a_row, hits)
+      == CommandResult { stdout: "{slide_header}26,{52 * step - last - 1},1,2,2\n" }
+    expect run_rows("{options} {each(27, 1000)}", in_a_row, hits) == too_many_slides(26)
+  })
 }

@@ -202,8 +202,7 @@ fn World.event_before(self, flash: Flash, flashes: [Flash]) -> Int {
 
 fn sensors_in(flashes: [Flash]) -> Int { Set.of(flashes.map(flash => flash.sensor)).size }
 
-fn World.judged(self) -> List<Flash> {
-  var all = @screened()
+fn World.grouped(self, take all: List<Flash>) -> List<Flash> {
   for i in 0..all.size {
     for j in 0..i {
       (a, b) = (all[i], all[j])
@@ -223,6 +222,11 @@ fn World.judged(self) -> List<Flash> {
     }
   }
 
+  all
+}
+
+fn World.judged(self) -> List<Flash> {
+  all = @grouped(@screened())
   all.map(flash => {
     event = @event_before(flash, all)
     if flash.fate == "noise" and event > 0 {
@@ -292,4 +296,47 @@ pub fn World.expected_totals(self) -> List<Text> {
   }
 
   lines
+}
+
+pub fn World.live_times(self) -> List<Int> {
+  List.filled_by(@end - start, i => start + i).filter(time => @is_live(time))
+}
+
+pub data SlideEvent { slide: Int, start: Int, duration: Int, sensors: Int, hits: Int }
+
+// Each ring is written out, as a list of its nanoseconds.
+pub fn World.slide_events(self, slides: Int, step: Int) -> List<SlideEvent> {
+  live = @live_times()
+  rings = List.filled_by(@sensors.size, sensor => live.filter(time => not @is_busy(sensor, time)))
+  sliding = @judged().filter(flash => flash.fate is "prompt" | "delayed" | "noise")
+  var events = List<SlideEvent>()
+  for slide in 1..=slides {
+    var moved = sliding.map(flash => {
+      number = @sensors.count(other => other.name < @sensors[flash.sensor].name)
+      ring = rings[flash.sensor]
+      from = ring.find(flash.time) else panic("a sliding hit is in usable time")
+      Flash { time: ring[(from + slide * number * step) % ring.size], sensor: flash.sensor }
+    })
+
+    moved.sort_by(flash => (flash.time, @sensors[flash.sensor].name[..]))
+    all = @grouped(List.filled_by(moved.size, i => Flash { ..moved[i], fate: "noise", group: i }))
+    for event in 1..=all.size {
+      prompt = all.filter(flash => flash.event == event)
+      last = prompt.last() else break
+      events.push(SlideEvent {
+        slide,
+        start: prompt[0].time,
+        duration: last.time - prompt[0].time,
+        sensors: sensors_in(prompt),
+        hits: prompt.size,
+      })
+    }
+  }
+
+  events
+}
+
+pub fn expected_slides(events: [SlideEvent]) -> Text {
+  "slide,start_ns,duration_ns,sensors,prompt_hits\n"
+    + events.map(e => "{e.slide},{e.start},{e.duration},{e.sensors},{e.hits}\n").join("")
 }

@@ -3,25 +3,44 @@ import csv
 import io
 import ./analysis { Analysis }
 import ./detector { Sensor }
-import ./events { Event }
+import ./events { Event, sensor_count }
 import ./hits { Hit }
 import ./live_time { Timeline }
 import ./report { event_columns, event_number, event_rows }
+import ./slides { Slides }
 
 const piece_rows = 4096
 
 // Prints a piece at a time, because a run's hits take several times more memory as text.
-fn print_table<T>(header: [Text], items: [T], cells: fn(T) -> List<Text>) {
+fn print_rows<T>(items: [T], cells: fn(T) -> List<Text>) {
   var writer = csv.Writer.for_programs(',', line_ending: :lf)
-  writer.write_row(header)
-  io.write_stdout(writer.take_text())
   for piece in items.chunks(piece_rows) {
     for item in piece { writer.write_row(cells(item)) }
     io.write_stdout(writer.take_text())
   }
 }
 
+fn print_header(names: List<Text>) { print_rows([names], row => row) }
+
+fn print_table<T>(header: List<Text>, items: [T], cells: fn(T) -> List<Text>) {
+  print_header(header)
+  print_rows(items, cells)
+}
+
 pub fn print_events(events: [Event]) { print_table(event_columns, event_rows(events), row => row) }
+
+pub fn print_slides(slides: Slides) {
+  print_header(["slide", "start_ns", "duration_ns", "sensors", "prompt_hits"])
+  for slide in 1..=slides.count {
+    print_rows(slides.events(slide), event => [
+      "{slide}",
+      "{event.start()}",
+      "{event.end() - event.start()}",
+      "{sensor_count(event.prompt)}",
+      "{event.prompt.size}",
+    ])
+  }
+}
 
 pub fn print_periods(timeline: Timeline) {
   var periods = timeline.live.spans.map(span => (span, "live"))
