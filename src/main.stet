@@ -3,6 +3,7 @@ import cli
 import io
 import system
 import ./analysis { Analysis, analyze }
+import ./chance { Chance }
 import ./detector { Sensor }
 import ./events { MinSensors }
 import ./input { read_input }
@@ -17,7 +18,7 @@ import ./times { Timestamp, Window }
 const default_step = 10_000
 
 type Files = List<cli.FileOrDash> where it.size > 0
-type Output = report | events | hits | periods | slides
+type Output = report | events | hits | periods | chance | slides
 
 // Builds particle events from light sensors' hits, and measures the detector's live time.
 data Options {
@@ -40,6 +41,7 @@ data Options {
   where start_ns < end_ns, "--end-ns must be after --start-ns",
     (min_listening else min_sensors) >= min_sensors, "--min-listening can't be below --min-sensors",
     slides is not none or slide_ns is none, "--slide-ns needs --slides",
+    slides is not none or print != :chance, "--print chance needs --slides",
     slides is not none or print != :slides, "--print slides needs --slides"
 
 Options is cli.Cli { hits as "HITS", print as "--print" }
@@ -82,6 +84,11 @@ fn main() -> u8 {
       :events => tables.print_events(analysis.events)
       :hits => tables.print_hits(analysis, input.sensors)
       :periods => tables.print_periods(analysis.timeline)
+      :chance => tables.print_chance(
+        Chance.of(time_slides else panic("the options need --slides")),
+        analysis.events,
+        settings.min_sensors,
+      )
       :slides => tables.print_slides(time_slides else panic("the options need --slides"))
     }
   } catch e {

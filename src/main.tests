@@ -282,6 +282,7 @@ test "settings that make no sense are refused" with scenarios {
     ("--slides 1 --slide-ns 0", "--slide-ns must be 1 to 100000000000000000"),
     ("--slides 1 --slide-ns 100000000000000001", "--slide-ns must be 1 to 100000000000000000"),
     ("--slide-ns 10000", "--slide-ns needs --slides"),
+    ("--print chance", "--print chance needs --slides"),
     ("--print slides", "--print slides needs --slides"),
   )
 
@@ -360,6 +361,8 @@ fn expect_slides_match_model(world: World, edit rng: random.Rng) {
 
     events = world.slide_events(slides, step)
     expect run_command("{command} slides") == CommandResult { stdout: expected_slides(events) }
+    expect run_command("{command} chance")
+      == CommandResult { stdout: world.expected_chance(events, slides) }
     expect run_command("{command} hits") == CommandResult { stdout: world.expected_hits() }
     expect run_command("{command} periods") == CommandResult { stdout: world.expected_periods() }
   })
@@ -448,5 +451,27 @@ test "the longest run takes the longest step" with scenarios {
     expect run_rows("{options} 26", in_a_row, hits)
       == CommandResult { stdout: "{slide_header}26,{52 * step - last - 1},1,2,2\n" }
     expect run_rows("{options} {each(27, 1000)}", in_a_row, hits) == too_many_slides(26)
+  })
+}
+
+const chance_header = "min_sensors,events,slide_events,chance\n"
+
+test "the chance table has a row for each size of event, real or slid" with scenarios {
+  with_tool(() => {
+    expect run_rows(
+      "--end-ns 10000 --slides 3 --slide-ns 500 --print chance",
+      "{in_a_row} D,30,0,0,0",
+      "A,100 B,110 C,120 D,130 A,5000 B,4510 C,4020 D,2030",
+    ) == CommandResult { stdout: "{chance_header}2,1,2,0.667\n3,1,1,0.333\n4,1,0,0.000\n" }
+  })
+}
+
+test "a run with no events still has a chance" with scenarios {
+  options = "--end-ns 10000 --slides 16 --slide-ns 100 --print chance"
+  with_tool(() => {
+    expect run_rows(options, in_a_row, "B,1000 B,1090 A,1500 A,2740")
+      == CommandResult { stdout: "{chance_header}2,0,1,0.063\n" }
+    expect run_rows(options, in_a_row, "")
+      == CommandResult { stdout: "{chance_header}2,0,0,0.000\n" }
   })
 }

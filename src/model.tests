@@ -340,3 +340,28 @@ pub fn expected_slides(events: [SlideEvent]) -> Text {
   "slide,start_ns,duration_ns,sensors,prompt_hits\n"
     + events.map(e => "{e.slide},{e.start},{e.duration},{e.sensors},{e.hits}\n").join("")
 }
+
+fn chance_of(sensors: Int, events: [SlideEvent], slides: Int) -> Text {
+  thousandths = 1000 * events.count(event => event.sensors >= sensors)
+  decimal(thousandths / slides + Int(2 * (thousandths % slides) >= slides), 3)
+}
+
+// Each real event's number of sensors.
+fn World.event_sizes(self) -> List<Int> {
+  prompt = @judged().filter(flash => flash.fate == "prompt")
+  List
+    .filled_by(prompt.size, i => sensors_in(prompt.filter(flash => flash.event == i + 1)))
+    .filter(sensors => sensors > 0)
+}
+
+pub fn World.expected_chance(self, events: [SlideEvent], slides: Int) -> Text {
+  (real, slid) = (@event_sizes(), events.map(event => event.sensors))
+  var text = "min_sensors,events,slide_events,chance\n"
+  for least in @min_sensors..=@sensors.size {
+    if least != @min_sensors and not real.has(least) and not slid.has(least) { continue }
+    text += "{least},{real.count(size => size >= least)},{slid.count(size => size >= least)},"
+    text += "{chance_of(least, events, slides)}\n"
+  }
+
+  text
+}

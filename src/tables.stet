@@ -2,6 +2,7 @@
 import csv
 import io
 import ./analysis { Analysis }
+import ./chance { Chance, Tally }
 import ./detector { Sensor }
 import ./events { Event, sensor_count }
 import ./hits { Hit }
@@ -28,6 +29,23 @@ fn print_table<T>(header: List<Text>, items: [T], cells: fn(T) -> List<Text>) {
 }
 
 pub fn print_events(events: [Event]) { print_table(event_columns, event_rows(events), row => row) }
+
+pub fn print_chance(chance: Chance, events: [Event], min_sensors: Size) {
+  var real = Tally()
+  real.add(events)
+  var rows: List<Size> = [min_sensors], larger = min_sensors + 1
+  while real.at_least(larger) > 0 or chance.tally.at_least(larger) > 0 {
+    if real.exactly(larger) > 0 or chance.tally.exactly(larger) > 0 { rows.push(larger) }
+    larger += 1
+  }
+
+  print_table(["min_sensors", "events", "slide_events", "chance"], rows, sensors => [
+    "{sensors}",
+    "{real.at_least(sensors)}",
+    "{chance.tally.at_least(sensors)}",
+    "{chance.at_least(sensors)}",
+  ])
+}
 
 pub fn print_slides(slides: Slides) {
   print_header(["slide", "start_ns", "duration_ns", "sensors", "prompt_hits"])
