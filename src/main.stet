@@ -61,6 +61,8 @@ fn Options.time_slides(self, analysis: Analysis, sensors: [Sensor]) -> Slides? {
   Slides(try @slides, @slide_ns else default_step, analysis, sensors, @settings())
 }
 
+fn chance_of(time_slides: read Slides?) -> Chance? { Chance.of(try time_slides) }
+
 fn main() -> u8 {
   options = cli.read<Options>("flashes") catch e { return cli.report(e) }
   input = read_input(options.sensors, options.busy, options.hits) catch e {
@@ -80,8 +82,9 @@ fn main() -> u8 {
 
   {
     match options.print {
-      :report => io.write_stdout(report(analysis, settings.run, input.hits.size))
-      :events => tables.print_events(analysis.events)
+      :report =>
+        io.write_stdout(report(analysis, settings, input.hits.size, chance_of(time_slides)))
+      :events => tables.print_events(analysis.events, chance_of(time_slides))
       :hits => tables.print_hits(analysis, input.sensors)
       :periods => tables.print_periods(analysis.timeline)
       :chance => tables.print_chance(

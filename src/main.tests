@@ -317,17 +317,18 @@ fn scattered(world: World, edit rng: random.Rng) -> Text {
   "{world.options()} --sensors {sensors} --busy {busy} {hits}"
 }
 
+fn expect_ends_with(report: Str, totals: [Text]) {
+  lines = report.lines().map(line => line.words().list().join(" "))
+  expect lines.last_items(totals.size) == totals
+}
+
 fn expect_matches_model(world: World, edit rng: random.Rng) {
   with_tool(() => {
     command = "{scattered(world, edit rng)} --print"
     expect run_command("{command} hits") == CommandResult { stdout: world.expected_hits() }
     expect run_command("{command} events") == CommandResult { stdout: world.expected_events() }
     expect run_command("{command} periods") == CommandResult { stdout: world.expected_periods() }
-
-    lines =
-      run_command("{command} report").stdout.lines().map(line => line.words().list().join(" "))
-    totals = world.expected_totals()
-    expect lines.last_items(totals.size) == totals
+    expect_ends_with(run_command("{command} report").stdout, world.expected_totals())
   })
 }
 
@@ -363,6 +364,12 @@ fn expect_slides_match_model(world: World, edit rng: random.Rng) {
     expect run_command("{command} slides") == CommandResult { stdout: expected_slides(events) }
     expect run_command("{command} chance")
       == CommandResult { stdout: world.expected_chance(events, slides) }
+    expect run_command("{command} events")
+      == CommandResult { stdout: world.expected_events_with_chance(events, slides) }
+    expect_ends_with(
+      run_command("{command} report").stdout,
+      world.expected_totals_with_chance(events, slides),
+    )
     expect run_command("{command} hits") == CommandResult { stdout: world.expected_hits() }
     expect run_command("{command} periods") == CommandResult { stdout: world.expected_periods() }
   })
@@ -473,5 +480,34 @@ test "a run with no events still has a chance" with scenarios {
       == CommandResult { stdout: "{chance_header}2,0,1,0.063\n" }
     expect run_rows(options, in_a_row, "")
       == CommandResult { stdout: "{chance_header}2,0,0,0.000\n" }
+  })
+}
+
+test "each event has the chance for its number of sensors" with scenarios {
+  options = "--end-ns 10000 --slides 2 --slide-ns 1000"
+  hits = "A,500 B,520 C,540 A,5000 B,5010 B,7000 A,8000"
+  with_tool(() => {
+    expect run_rows("{options} --print events", in_a_row, hits).stdout == """
+      event,start_ns,duration_ns,sensors,prompt_hits,delayed_hits,follows,chance
+      1,500,40,3,3,0,,0.000
+      2,5000,10,2,2,2,1,0.500
+
+      """
+
+    report = run_rows(options, in_a_row, hits).stdout
+    expect report.starts_with("""
+      event  start_ns  duration_ns  sensors  prompt_hits  delayed_hits  follows  chance
+          1       500           40        3            3             0            0.000
+          2      5000           10        2            2             2        1   0.500
+
+      """)
+    expect report.ends_with("""
+        while_blind  0
+
+      slides                           2
+      events of 2 or more sensors      2
+        expected by chance         0.500
+
+      """)
   })
 }

@@ -365,3 +365,23 @@ pub fn World.expected_chance(self, events: [SlideEvent], slides: Int) -> Text {
 
   text
 }
+
+pub fn World.expected_events_with_chance(self, events: [SlideEvent], slides: Int) -> Text {
+  plain = @expected_events()
+  lines = plain.lines()
+  var text = "{lines[0]},chance\n"
+  for index, sensors in @event_sizes() {
+    text += "{lines[index + 1]},{chance_of(sensors, events, slides)}\n"
+  }
+
+  text
+}
+
+pub fn World.expected_totals_with_chance(self, events: [SlideEvent], slides: Int) -> List<Text> {
+  @expected_totals() + [
+    "",
+    "slides {slides}",
+    "events of {@min_sensors} or more sensors {@event_sizes().size}",
+    "expected by chance {chance_of(@min_sensors, events, slides)}",
+  ]
+}

@@ -1,40 +1,48 @@
 // The report for people to read.
 import unicode
 import ./analysis { Analysis }
+import ./chance { Chance }
 import ./events { Event, sensor_count }
-import ./spans { Span }
+import ./run_settings { Settings }
 
-pub const event_columns: List<Text> = [
+const event_columns: List<Text> = [
   "event", "start_ns", "duration_ns", "sensors", "prompt_hits", "delayed_hits", "follows",
 ]
+
+pub fn event_header(chance: Chance?) -> List<Text> {
+  if chance is none { event_columns } else { event_columns + ["chance"] }
+}
 
 // Events are numbered from 1.
 pub fn event_number(index: Size?) -> Text {
   if index is some(known) { "{known + 1}" } else { "" }
 }
 
-pub fn event_rows(events: [Event]) -> List<List<Text>> {
+pub fn event_rows(events: [Event], chance: Chance?) -> List<List<Text>> {
   var rows = List<List<Text>>()
   for index, event in events {
+    sensors = sensor_count(event.prompt)
     rows.push([
       event_number(index),
       "{event.start()}",
       "{event.end() - event.start()}",
-      "{sensor_count(event.prompt)}",
+      "{sensors}",
       "{event.prompt.size}",
       "{event.delayed.size}",
       event_number(event.follows),
     ])
+
+    if chance is some(known) { rows[index].push("{known.at_least(sensors)}") }
   }
 
   rows
 }
 
-fn event_list(events: [Event]) -> Text {
+fn event_list(events: [Event], chance: Chance?) -> Text {
   if events.is_empty() { return "no events\n" }
-  var rows = event_rows(events)
-  rows.insert(0, event_columns)
-  unicode.format_table(rows, event_columns.map(_ => unicode.Align.right))
+  var rows = event_rows(events, chance)
+  rows.insert(0, event_header(chance))
+  unicode.format_table(rows, rows[0].map(_ => unicode.Align.right))
 }
 
 fn totals(lines: [(Str, Int)]) -> Text {
@@ -43,9 +51,18 @@ fn totals(lines: [(Str, Int)]) -> Text {
   unicode.format_table(rows, [:left, :right])
 }
 
-pub fn report(analysis: Analysis, run: Span, hits_read: Int) -> Text {
+fn slide_totals(chance: Chance, real_events: Size, min_sensors: Size) -> Text {
+  rows: List<List<Text>> = [
+    ["slides", "{chance.slides}"],
+    ["events of {min_sensors} or more sensors", "{real_events}"],
+    ["  expected by chance", "{chance.at_least(min_sensors)}"],
+  ]
+  unicode.format_table(rows, [:left, :right])
+}
+
+pub fn report(analysis: Analysis, settings: Settings, hits_read: Int, chance: Chance?) -> Text {
   times = totals([
-    ("run time (ns)", run.duration()),
+    ("run time (ns)", settings.run.duration()),
     ("  live", analysis.timeline.live.duration()),
     ("  blind", analysis.timeline.blind.duration()),
   ])
@@ -61,5 +78,10 @@ pub fn report(analysis: Analysis, run: Span, hits_read: Int) -> Text {
     ("  while_blind", analysis.while_blind.size),
   ])
 
-  "{event_list(analysis.events)}\n{times}\n{hits}"
+  var text = "{event_list(analysis.events, chance)}\n{times}\n{hits}"
+  if chance is some(known) {
+    text += "\n{slide_totals(known, analysis.events.size, settings.min_sensors)}"
+  }
+
+  text
 }

@@ -7,7 +7,7 @@ import ./detector { Sensor }
 import ./events { Event, sensor_count }
 import ./hits { Hit }
 import ./live_time { Timeline }
-import ./report { event_columns, event_number, event_rows }
+import ./report { event_header, event_number, event_rows }
 import ./slides { Slides }
 
 const piece_rows = 4096
@@ -28,7 +28,9 @@ fn print_table<T>(header: List<Text>, items: [T], cells: fn(T) -> List<Text>) {
   print_rows(items, cells)
 }
 
-pub fn print_events(events: [Event]) { print_table(event_columns, event_rows(events), row => row) }
+pub fn print_events(events: [Event], chance: Chance?) {
+  print_table(event_header(chance), event_rows(events, chance), row => row)
+}
 
 pub fn print_chance(chance: Chance, events: [Event], min_sensors: Size) {
   var real = Tally()
