@@ -27,6 +27,7 @@ fn join_zone(
   zone: Size,
   trails: Trails,
   joined_from: [Size],
+  burst_from: [Size],
   gap_limit: Int,
   hits: [Hit],
   positions: [Position],
@@ -65,7 +66,7 @@ fn join_zone(
     }
 
     is_joined = sets.find(other) == sets.find(at)
-    unseen = if is_joined { joined_from[other] } else { trails.previous[other] }
+    unseen = if is_joined { joined_from[other] } else { burst_from[other] }
   }
 }
 
@@ -107,6 +108,11 @@ fn first_in_group(hits: [Hit], positions: [Position], light: Light) -> List<Size
   // joins the last needn't be compared with the rest. Without this, a bright event would take
   // quadratic time.
   var joined_from = List<Size>()
+
+  // All of hits[burst_from[i]..=i] that are in the last one's zone are on one sensor, so a later
+  // hit that isn't linked to the last isn't linked to the rest. This matters in a time slide,
+  // which turns a bright event into a long burst on each sensor by itself.
+  var burst_from = List<Size>()
   for at, hit in hits {
     invariant trails.zones.size == at and every i in 0..at {
       hits[i].sensor < positions.size and trails.zones[i] == zones.of_sensor[hits[i].sensor]
@@ -126,7 +132,18 @@ fn first_in_group(hits: [Hit], positions: [Position], light: Light) -> List<Size
         }
       }
 
-      join_zone(edit sets, at, zone, trails, joined_from, gap_limit, hits, positions, light)
+      join_zone(
+        edit sets,
+        at,
+        zone,
+        trails,
+        joined_from,
+        burst_from,
+        gap_limit,
+        hits,
+        positions,
+        light,
+      )
     }
 
     prove every i in 0..at {
@@ -145,6 +162,9 @@ fn first_in_group(hits: [Hit], positions: [Position], light: Light) -> List<Size
     }
 
     joined_from.push(first)
+    before = trails.previous[at]
+    is_burst = before > 0 and hits[before - 1].sensor == hit.sensor
+    burst_from.push(if is_burst { burst_from[before - 1] } else { before })
   }
 
   sets.labels(hits.size)

@@ -13,6 +13,13 @@ test "a sensor's own hits join only through another sensor" {
   expect first_in_group([hit(0, 0), hit(0, 10), hit(1, 20)], string, light) == [0, 0, 0]
 }
 
+test "a hit is linked past another sensor's burst" {
+  // Sensor 2 is too near to sensor 3 to link, but sensor 0 is far enough.
+  hits = [hit(0, 0), hit(2, 0), hit(2, 1), hit(2, 2), hit(3, 300)]
+  expect first_in_group(hits, string, vacuum) == [0, 0, 0, 0, 0]
+  expect first_in_group(hits[1..], string, vacuum) == [0, 1, 2, 3]
+}
+
 test "a later hit can join two groups" {
   expect first_in_group([hit(0, 0), hit(1, 150), hit(3, 290)], string, vacuum) == [0, 0, 0]
 }
