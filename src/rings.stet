@@ -4,7 +4,7 @@
 // once for all of them, and each sensor then cuts only its own busy periods out of what's left.
 import ./cuts { Cuts }
 import ./detector { Sensor }
-import ./hits { Hit }
+import ./hits { Hit, in_time_order }
 import ./spans { Span, SpanSet }
 import ./times { Time }
 
@@ -13,7 +13,11 @@ data Ring {
   places: Span,  // The run, with both cut out.
 }
 
-pub type Rings { blind: Cuts, of_sensor: List<Ring> }
+pub type Rings {
+  blind: Cuts,
+  of_sensor: List<Ring>,
+  closed: List<Hit>,  // The hits on the rings, by sensor, with the blind periods cut out.
+}
 
 fn close_span(span: Span, cuts: Cuts) -> Span {
   Span { start: cuts.close_up(span.start), end: cuts.close_up(span.end) }
@@ -25,21 +29,35 @@ fn ring_of(sensor: Sensor, blind: Cuts, run: Span) -> Ring {
   Ring { busy, places }
 }
 
-pub fn Rings.new(sensors: [Sensor], blind_time: SpanSet, run: Span) -> Rings {
+// The hits have to be in usable time.
+pub fn Rings.new(hits: [Hit], sensors: [Sensor], blind_time: SpanSet, run: Span) -> Rings {
   blind = Cuts(blind_time)
   of_sensor = sensors.map(sensor => ring_of(sensor, blind, run))
-  Rings { blind, of_sensor }
+  var closed = hits.map(hit => Hit { ..hit, time: blind.close_up(hit.time) })
+  closed.sort_by_int(hit => hit.sensor)
+  Rings { blind, of_sensor, closed }
 }
 
 // This compares before it adds, since a place plus a lap may not fit in 64 bits.
-fn turned(place: Time, shift: Int, places: Span) -> Time {
+fn go_round(place: Time, shift: Int, places: Span) -> Time {
   (ahead, room) = (shift % places.duration(), places.end - place)
   if ahead < room { place + ahead } else { places.start + (ahead - room) }
 }
 
-// Moves a hit in usable time `shift` usable nanoseconds later round its sensor's ring.
-pub fn Rings.moved(self, hit: Hit, shift: Int) -> Hit {
-  ring = @of_sensor[hit.sensor]
-  place = ring.busy.close_up(@blind.close_up(hit.time))
-  Hit { ..hit, time: @blind.open_out(ring.busy.open_out(turned(place, shift, ring.places))) }
+// The time and the result both have the blind periods cut out.
+fn Ring.later(self, time: Time, shift: Int) -> Time {
+  @busy.open_out(go_round(@busy.close_up(time), shift, @places))
+}
+
+// The hits in time order, once sensor i's have moved i × stride usable nanoseconds round its ring.
+//
+// Busy periods are looked up a sensor at a time, and blind ones in time order. In any other order,
+// cache misses can make a slide slower than the real run.
+pub fn Rings.turned(self, stride: Int) -> List<Hit> {
+  moved = @closed.map(hit => Hit {
+    ..hit,
+    time: @of_sensor[hit.sensor].later(hit.time, hit.sensor * stride),
+  })
+
+  in_time_order(moved).map(hit => Hit { ..hit, time: @blind.open_out(hit.time) })
 }

@@ -4,7 +4,7 @@ import ./analysis { Analysis }
 import ./detector { Sensor }
 import ./events { Event, select_events }
 import ./groups { group_hits }
-import ./hits { Hit, in_time_order }
+import ./hits { Hit }
 import ./light { Position }
 import ./rings { Rings }
 import ./run_settings { Settings }
@@ -19,7 +19,6 @@ pub data TooManySlides { fit: Int }
 pub type Slides {
   pub readonly count: SlideCount,
   step: Step,
-  hits: List<Hit>,
   rings: Rings,
   positions: List<Position>,
   settings: Settings,
@@ -49,21 +48,16 @@ pub fn Slides.new(
   Slides {
     count,
     step,
-    hits: sliding_hits(analysis),
-    rings: Rings(sensors, analysis.timeline.blind, settings.run),
+    rings: Rings(sliding_hits(analysis), sensors, analysis.timeline.blind, settings.run),
     positions: sensors.map(sensor => sensor.position),
     settings,
   }
-}
-
-fn Slides.moved_hits(self, slide: Int) -> List<Hit> {
-  in_time_order(@hits.map(hit => @rings.moved(hit, slide * hit.sensor * @step)))
 }
 
 // Slides are numbered from 1.
 pub fn Slides.events(self, slide: Int) -> List<Event> {
   require 1 <= slide <= @count
 
-  groups = group_hits(@moved_hits(slide), @positions, @settings.light)
+  groups = group_hits(@rings.turned(slide * @step), @positions, @settings.light)
   select_events(groups, @settings.min_sensors).events
 }
