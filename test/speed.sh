@@ -76,12 +76,3 @@ awk 'BEGIN {
 }' > noise
 flashes --sensors with_dead --end-ns 400000000 noise
 expect_line 'noise +400000'
-
-# A slide takes a bright event apart, into bursts that each have nothing to link to.
-awk 'BEGIN {
-  print "sensor,time_ns"
-  for (s = 0; s < 5000; s += 250) for (i = 0; i < 10000; i++) printf "s%d,%d\n", s, i
-}' > bursts
-flashes --sensors strings --end-ns 2000000000 --echo-ns 0 --slides 5 --slide-ns 50000 bursts
-expect_line 'prompt +200000'
-expect_line 'expected by chance +0.000'

@@ -1,0 +1,74 @@
+#!/bin/sh
+# Time slides of large runs, by the built program, $PROGRAM. The limit is on processor time.
+set -eu
+
+flashes() {
+  (ulimit -t 40; exec "$PROGRAM" --start-ns 0 "$@") > out \
+    || { echo "failed, or took over 40 s: $*"; exit 1; }
+}
+
+expect_line() {
+  grep -Eq "^ *$1\$" out || { echo "expected '$1' in:"; tail -n 20 out; exit 1; }
+}
+
+# 100 strings of 50 sensors, whose names are in the order of their numbers.
+awk 'BEGIN {
+  print "sensor,x_m,y_m,z_m,cable_delay_ns"
+  for (s = 0; s < 5000; s++)
+    printf "s%04d,%d,%d,%d,0\n", s, int(s / 500) * 125, int(s / 50) % 10 * 125, s % 50 * 17
+}' > strings
+
+# The last microsecond of every 100 is blind, 20,000 times. The hits are placed so that the third
+# slide brings them together in tens, some of them round the end of the run.
+awk 'function time_of(live) { return live + 1000 * int(live / 99000) }
+BEGIN {
+  print "sensor,start_ns,end_ns" > "busy"
+  for (i = 1; i <= 20000; i++)
+    printf "s%04d,%.0f,%.0f\n", i % 5000, i * 100000 - 1000, i * 100000 > "busy"
+
+  ring = 20000 * 99000
+  print "sensor,time_ns" > "planted"
+  print "slide,start_ns,duration_ns,sensors,prompt_hits" > "expected"
+  for (event = 0; event < 50000; event++) {
+    live = event * 39001
+    printf "3,%.0f,0,10,10\n", time_of(live) > "expected"
+    for (s = event % 500 * 10; s < event % 500 * 10 + 10; s++)
+      printf "s%04d,%.0f\n", s, time_of((live - 3 * s * 10000 + ring) % ring) > "planted"
+  }
+}'
+flashes --sensors strings --busy busy --end-ns 2000000000 --min-listening 5000 --reach-m 150 \
+  --min-sensors 10 --slides 5 --print slides planted
+cmp expected out
+
+# A slide takes a bright event apart, into bursts that each have nothing to link to.
+awk 'BEGIN {
+  print "sensor,time_ns"
+  for (s = 0; s < 5000; s += 250) for (i = 0; i < 10000; i++) printf "s%04d,%d\n", s, i
+}' > bursts
+flashes --sensors strings --end-ns 2500000000 --echo-ns 0 --slides 10 --slide-ns 50000 bursts
+expect_line 'prompt +200000'
+expect_line 'expected by chance +0.000'
+
+# README.md's sea run: ten seconds of noise on two strings, and 40 muons that each light 5 sensors.
+head -n 101 strings > sea
+awk 'function below(n) { seed = seed * 16807 % 2147483647; return seed % n }
+BEGIN {
+  seed = 1
+  print "sensor,time_ns"
+  for (i = 0; i < 100000; i++)
+    printf "s%04d,%.0f\n", below(100), below(100000) * 100000 + below(100000)
+  for (muon = 0; muon < 40; muon++)
+    for (i = 0; i < 5; i++) printf "s%04d,%.0f\n", muon + i, muon * 200000000 + i * 57
+}' > sea_hits
+flashes --sensors sea --end-ns 10000000000 --reach-m 300 --min-listening 90 --slides 100 \
+  --print chance sea_hits
+
+# Noise made 425 of the 465 events, which is what the slides say that it should.
+cmp out - <<END
+min_sensors,events,slide_events,chance
+2,465,42434,424.340
+3,40,300,3.000
+4,40,5,0.050
+5,40,0,0.000
+6,1,0,0.000
+END
