@@ -11,6 +11,7 @@ import ./light { Light, Position }
 import ./live_time { Timeline }
 import ./run_settings { Settings }
 import ./screening { is_live, screen, screened_as }
+import ./sliding { is_usable }
 import ./times { Time }
 
 // A hit that's in no event is in the first of the other lists that applies to it.
@@ -31,6 +32,11 @@ spec fn Analysis.count_of(self, hit: Hit) -> Int {
     + @while_busy.count_of(hit)
     + @while_blind.count_of(hit)
     + @noise.count_of(hit)
+}
+
+// How many times this is a prompt, delayed or noise hit.
+pub spec fn Analysis.times_kept(self, hit: Hit) -> Int {
+  appearances(hit, @events) + @noise.count_of(hit)
 }
 
 // This speaks only of direct links, so it would catch a mistake in what a chain is taken to be.
@@ -75,6 +81,13 @@ pub fn analyze(hits: [Hit], sensors: [Sensor], settings: Settings) -> Analysis u
       is_live(hit.time, sensors, settings)
         and sensors.get(hit.sensor) is some(sensor)
         and not sensor.is_busy(hit.time)
+    }
+  }
+
+  // The hits that can slide are all different, and in their sensors' usable time.
+  claim every hit: Hit {
+    if result.times_kept(hit) > 0 {
+      result.times_kept(hit) == 1 and is_usable(hit.time, hit.sensor, sensors, settings)
     }
   }
 

@@ -1,5 +1,5 @@
 // How many events noise should give a run, going by its time slides.
-import ./events { Event, sensor_count }
+import ./events { Event, sensor_count, sensors_in }
 import ./slides { SlideCount, Slides }
 
 // Counts events by their number of sensors, without keeping them.
@@ -14,7 +14,18 @@ pub fn Tally.at_least(self, sensors: Size) -> Int {
 pub fn Tally.exactly(self, sensors: Size) -> Int { @at_least(sensors) - @at_least(sensors + 1) }
 
 pub fn Tally.add(edit self, events: [Event]) {
-  for event in events {
+  claim every least: Size {
+    @at_least(least)
+      == (old self).at_least(least) + events.count(event => sensors_in(event.prompt).size >= least)
+  }
+
+  for at, event in events {
+    invariant every least: Size {
+      @at_least(least)
+        == (old self).at_least(least)
+          + events[..at].count(done => sensors_in(done.prompt).size >= least)
+    }
+
     sensors = sensor_count(event.prompt)
     @counts.grow_to(sensors + 1, 0)
     for fewer in 0..sensors + 1 { @counts[fewer] += 1 }
@@ -34,5 +45,9 @@ pub fn Chance.of(slides: Slides) -> Chance {
 
 // The events per slide that have at least this many sensors.
 pub fn Chance.at_least(self, sensors: Size) -> EventCount {
+  // It's within half a thousandth of the exact ratio, and a half rounds up.
+  spec exact = 1000 * @tally.at_least(sensors)
+  claim if exact >= 0 { -@slides < 2 * (result.units * @slides - exact) <= @slides }
+
   EventCount.units(1000 * @tally.at_least(sensors)).div(@slides, :half_up)
 }

@@ -36,6 +36,7 @@ fn join_zone(
   proved require is_in_time_order(hits), at < hits.size, trails.zones.size == at
   proved require are_runs(joined_from, trails.zones, sets),
     are_all_chained(sets, hits, positions, light)
+  proved require are_bursts(burst_from, trails.zones, hits)
   proved require every i in 0..at {
     if are_linked(hits[i], hits[at], positions, light) { hits[at].time - hits[i].time <= gap_limit }
   }
@@ -63,6 +64,14 @@ fn join_zone(
       spec before = sets
       _ = sets.union(other, at)
       proof union_keeps_chains(before, sets, other, at, hits, positions, light)
+    }
+
+    prove every i in 0..other {
+      if hits[i].sensor == hits[other].sensor and are_linked(hits[i], hit, positions, light) {
+        are_linked(hits[other], hit, positions, light)
+      }
+    } by {
+      shorter_gaps_link(hits[i], hits[other], hit, positions, light)
     }
 
     is_joined = sets.find(other) == sets.find(at)
@@ -119,6 +128,7 @@ fn first_in_group(hits: [Hit], positions: [Position], light: Light) -> List<Size
     }
 
     invariant are_runs(joined_from, trails.zones, sets)
+    invariant are_bursts(burst_from, trails.zones, hits)
     invariant every j in 0..at { has_links(sets, j, hits, positions, light) }
 
     near = zones.near[hit.sensor]

@@ -9,6 +9,7 @@ import ./hits { Hit, in_time_order }
 import ./light { Coordinate, Position }
 import ./records { BadInput, BadRecord, each_record }
 import ./run_settings { Settings }
+import ./slides { SlideCount, Slides, Step }
 import ./spans { Span }
 import ./times { CableDelay, Timestamp }
 
@@ -230,4 +231,36 @@ pub proof fn splitting_is_ignored(a: Input, b: Input, settings: Settings) {
   }
 
   sensors_are_the_same(a, b)
+}
+
+// And so is all that the slides are made from.
+pub proof fn splitting_leaves_slides(
+  a: Input,
+  b: Input,
+  settings: Settings,
+  count: SlideCount,
+  step: Step,
+) {
+  require is_permutation(a.sensor_rows, b.sensor_rows)
+  require is_permutation(a.busy_rows, b.busy_rows)
+  require is_permutation(a.hit_rows, b.hit_rows)
+  claim if Slides(
+    count,
+    step,
+    analyze(a.hits, a.sensors, settings),
+    a.sensors,
+    settings,
+  ) returns first {
+    if Slides(
+      count,
+      step,
+      analyze(b.hits, b.sensors, settings),
+      b.sensors,
+      settings,
+    ) returns second {
+      identical(first, second)
+    }
+  }
+
+  splitting_is_ignored(a, b, settings)
 }

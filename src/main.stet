@@ -2,9 +2,8 @@
 import cli
 import io
 import system
-import ./analysis { Analysis, analyze }
+import ./analysis { analyze }
 import ./chance { Chance }
-import ./detector { Sensor }
 import ./events { MinSensors }
 import ./input { read_input }
 import ./light { Distance, Light, RefractiveIndex }
@@ -57,10 +56,6 @@ fn Options.settings(self) -> Settings {
   }
 }
 
-fn Options.time_slides(self, analysis: Analysis, sensors: [Sensor]) -> Slides? {
-  Slides(try @slides, @slide_ns else default_step, analysis, sensors, @settings())
-}
-
 fn chance_of(time_slides: read Slides?) -> Chance? { Chance.of(try time_slides) }
 
 fn main() -> u8 {
@@ -71,7 +66,10 @@ fn main() -> u8 {
 
   settings = options.settings()
   analysis = analyze(input.hits, input.sensors, settings)
-  time_slides = options.time_slides(analysis, input.sensors) catch e {
+  step = options.slide_ns else default_step
+  time_slides = options.slides.map(
+    count => Slides(count, step, analysis, input.sensors, settings)
+  ) catch e {
     return cli.report(
       cli.invalid(
         "flashes",

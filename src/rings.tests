@@ -1,9 +1,19 @@
-import ./samples { hit, span, string }
+import ./samples { hit, span, string, vacuum }
 
-// Moves one hit of sensor 1, whose shift is the stride.
+// Moves one hit of sensor 1, whose shift is the stride. The other two sensors make the blind time.
 fn moved(time: Time, shift: Int, busy: List<Span>, blind: [Span], run: Span) -> List<Hit> {
   sensor = Sensor { name: "", position: string[0], cable_delay: 0, busy }
-  Rings([hit(1, time)], [sensor, sensor], SpanSet.of(blind), run).turned(shift)
+  other = Sensor { ..sensor, busy: blind }
+  settings = Settings {
+    run,
+    light: vacuum,
+    min_sensors: 2,
+    min_listening: 2,
+    echo_window: 0,
+    delayed_window: 0,
+  }
+
+  Rings([hit(1, time)], [other, sensor, other], SpanSet.of(blind), settings).turned(shift)
 }
 
 test "a hit steps over blind and busy time, and goes round as many laps as it takes" {

@@ -1,13 +1,15 @@
 // Time slides. Each sensor's hits are shifted by a different amount, so that real coincidences fall
 // apart, and the events that still form are chance.
-import ./analysis { Analysis }
+import ./analysis { Analysis, events_are_large_groups }
+import ./chains { group_around }
 import ./detector { Sensor }
-import ./events { Event, select_events }
+import ./events { Event, appearances, select_events, sensors_in }
 import ./groups { group_hits }
 import ./hits { Hit }
 import ./light { Position }
 import ./rings { Rings }
 import ./run_settings { Settings }
+import ./sliding { has_same_counts, is_blind_time, is_slide_of, is_usable }
 
 pub type SlideCount = Int where 1 <= it <= 1000
 pub type Step = Int where 1 <= it <= 100_000_000_000_000_000
@@ -23,10 +25,17 @@ pub type Slides {
   positions: List<Position>,
   settings: Settings,
 }
+  claim @settings == @rings.settings and @positions == @rings.sensors.map(sensor => sensor.position)
 
 fn sliding_hits(analysis: Analysis) -> List<Hit> {
+  claim every hit: Hit { result.count_of(hit) == analysis.times_kept(hit) }
+
   var hits = copy analysis.noise
-  for event in analysis.events {
+  for at, event in analysis.events {
+    invariant every hit: Hit {
+      hits.count_of(hit) == appearances(hit, analysis.events[..at]) + analysis.noise.count_of(hit)
+    }
+
     hits.extend(event.prompt)
     hits.extend(event.delayed)
   }
@@ -40,7 +49,30 @@ pub fn Slides.new(
   analysis: Analysis,
   sensors: [Sensor],
   settings: Settings,
-) -> Slides {
+) -> Slides uses nothing {
+  proved require sensors.size > 0, is_blind_time(analysis.timeline.blind, sensors, settings)
+  proved require every hit: Hit {
+    if analysis.times_kept(hit) > 0 {
+      analysis.times_kept(hit) == 1 and is_usable(hit.time, hit.sensor, sensors, settings)
+    }
+  }
+
+  // They're refused just when they don't fit, with the most that would.
+  spec live = analysis.timeline.live.duration()
+  claim fails == (count * sensors.size * step > live)
+  claim if fails TooManySlides(refusal) {
+    refusal.fit * sensors.size * step <= live < (refusal.fit + 1) * sensors.size * step
+  }
+
+  // The hits that slide are the prompt, delayed and noise ones.
+  claim if succeeds {
+    result.count == count
+      and result.step == step
+      and result.settings == settings
+      and identical(result.rings.sensors, sensors)
+      and every hit: Hit { result.rings.hits.count_of(hit) == analysis.times_kept(hit) }
+  }
+
   // This divides, since count × sensors × step may not fit in 64 bits.
   fit = analysis.timeline.live.duration() / step / sensors.size
   if count > fit { fail TooManySlides { fit } }
@@ -48,16 +80,60 @@ pub fn Slides.new(
   Slides {
     count,
     step,
-    rings: Rings(sliding_hits(analysis), sensors, analysis.timeline.blind, settings.run),
+    rings: Rings(sliding_hits(analysis), sensors, analysis.timeline.blind, settings),
     positions: sensors.map(sensor => sensor.position),
     settings,
   }
 }
 
 // Slides are numbered from 1.
-pub fn Slides.events(self, slide: Int) -> List<Event> {
+fn Slides.hits(self, slide: Int) -> List<Hit> {
   require 1 <= slide <= @count
+  claim is_slide_of(result, @rings.hits, slide * @step, @rings.sensors, @settings)
 
-  groups = group_hits(@rings.turned(slide * @step), @positions, @settings.light)
-  select_events(groups, @settings.min_sensors).events
+  // No sensor gains or loses a hit, and none is outside the run, in blind time or in busy time.
+  claim has_same_counts(result, @rings.hits)
+  claim every hit in result { is_usable(hit.time, hit.sensor, @rings.sensors, @settings) }
+
+  @rings.turned(slide * @step)
+}
+
+pub fn Slides.events(self, slide: Int) -> List<Event> uses nothing {
+  require 1 <= slide <= @count
+  claim if @hits(slide) returns hits { are_events_of(result, hits, @positions, @settings) }
+  claim every event in result { event.has_two_sensors() and event.delayed.is_empty() }
+
+  moved = @hits(slide)
+  groups = group_hits(moved, @positions, @settings.light)
+  spec all_groups = groups
+  selected = select_events(groups, @settings.min_sensors)
+  proof events_are_large_groups(selected.events, all_groups, moved, @positions, @settings)
+  take selected.events
+}
+
+// As in the real run, they're just the groups with enough sensors, in the order of their first
+// hits.
+spec fn are_events_of(
+  events: [Event],
+  hits: [Hit],
+  places: [Position],
+  settings: Settings,
+) -> Bool {
+  (every event in events {
+    sensors_in(event.prompt).size >= settings.min_sensors and every hit in event.prompt {
+      event.prompt == group_around(hit, hits, places, settings.light)
+    }
+  })
+    and (every hit in hits {
+      if sensors_in(group_around(hit, hits, places, settings.light)).size >= settings.min_sensors {
+        any event in events { event.prompt.has(hit) }
+      }
+    })
+    and every j in 0..events.size {
+      every i in 0..j {
+        events[i].prompt.size > 0
+          and events[j].prompt.size > 0
+          and events[i].prompt[0] < events[j].prompt[0]
+      }
+    }
 }

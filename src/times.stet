@@ -13,5 +13,7 @@ pub type CableDelay = Int where -max_offset <= it <= max_offset
 // A time at a sensor, which is a timestamp less that sensor's cable delay.
 pub type Time = Int where -max_timestamp - max_offset <= it <= max_timestamp + max_offset
 
+pub const earliest_time = -max_timestamp - max_offset
+
 // The longest gap that a rule allows between two hits.
 pub type Window = Int where 0 <= it <= max_offset

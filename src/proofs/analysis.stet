@@ -1,7 +1,7 @@
 // How the stages' claims add up to the claims on the whole analysis.
 part of analysis
 
-proof fn events_are_large_groups(
+pub proof fn events_are_large_groups(
   events: [Event],
   groups: [List<Hit>],
   usable: [Hit],

@@ -26,6 +26,21 @@ spec fn are_runs(joined_from: [Size], zones: [Size], sets: graph.UnionFind) -> B
   joined_from.size == zones.size and every i, from in joined_from { is_run(from, i, zones, sets) }
 }
 
+// Each is a place on its hit's trail, and that trail's hits from there on are on that hit's sensor.
+spec fn are_bursts(burst_from: [Size], zones: [Size], hits: [Hit]) -> Bool {
+  burst_from.size == zones.size and zones.size <= hits.size and every i, from in burst_from {
+    from <= i and (from == 0 or zones[from - 1] == zones[i]) and every k in from..i {
+      if zones[k] == zones[i] { hits[k].sensor == hits[i].sensor }
+    }
+  }
+}
+
+proof fn shorter_gaps_link(first: Hit, second: Hit, hit: Hit, positions: [Position], light: Light) {
+  require first.sensor == second.sensor, first.time <= second.time <= hit.time
+  require are_linked(first, hit, positions, light)
+  claim are_linked(second, hit, positions, light)
+}
+
 // Each hit is chained to the first of its set.
 spec fn are_all_chained(
   sets: graph.UnionFind,
