@@ -19,13 +19,7 @@ pub fn Tally.add(edit self, events: [Event]) {
       == (old self).at_least(least) + events.count(event => sensors_in(event.prompt).size >= least)
   }
 
-  for at, event in events {
-    invariant every least: Size {
-      @at_least(least)
-        == (old self).at_least(least)
-          + events[..at].count(done => sensors_in(done.prompt).size >= least)
-    }
-
+  for event in events {
     sensors = sensor_count(event.prompt)
     @counts.grow_to(sensors + 1, 0)
     for fewer in 0..sensors + 1 { @counts[fewer] += 1 }

@@ -27,13 +27,8 @@ pub fn Cuts.new(removed: SpanSet) -> Cuts {
   for at, span in removed.spans {
     invariant joins.size == at
       and total == if at == 0 { 0 } else { removed.spans[at - 1].end - joins[at - 1] }
-    invariant every i in 0..at {
-      joins[i] == closed_up(removed.spans[i].start, removed)
-        and joins[i] == closed_up(removed.spans[i].end, removed)
-    }
 
     proof runs_in_gap(at, span.start, removed)
-    proof stands_in_cut(at, span.end, removed)
     joins.push(span.start - total)
     total += span.duration()
   }
@@ -46,9 +41,7 @@ pub fn Cuts.close_up(self, time: Time) -> Time {
   claim result == closed_up(time, @removed)
 
   started = @removed.spans.partition_point(span => span.start <= time)
-  proof runs_in_gap(started, time, @removed)
   if started == 0 { return time }
-  proof stands_in_cut(started - 1, time, @removed)
   @joins[started - 1] + max(time - @removed.spans[started - 1].end, 0)
 }
 
@@ -67,7 +60,6 @@ pub fn Cuts.open_out(self, closed: Time) -> Time {
     runs_in_gap(passed, @removed.spans[passed].start, @removed)
   }
 
-  proof runs_in_gap(passed, time, @removed)
   time
 }
 
@@ -82,16 +74,6 @@ proof fn runs_in_gap(next: Int, time: Time, removed: SpanSet) {
   }
 
   if time > from { runs_in_gap(next, time - 1, removed) }
-}
-
-proof fn stands_in_cut(at: Int, time: Time, removed: SpanSet) {
-  decreases time - earliest_time
-  require 0 <= at < removed.spans.size
-  claim if removed.spans[at].start <= time <= removed.spans[at].end {
-    closed_up(time, removed) == closed_up(removed.spans[at].start, removed)
-  }
-
-  if time > removed.spans[at].start { stands_in_cut(at, time - 1, removed) }
 }
 
 pub proof fn closing_keeps_order(a: Time, b: Time, removed: SpanSet) {

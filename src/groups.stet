@@ -128,7 +128,7 @@ fn first_in_group(hits: [Hit], positions: [Position], light: Light) -> List<Size
     }
 
     invariant are_runs(joined_from, trails.zones, sets)
-    invariant are_bursts(burst_from, trails.zones, hits)
+    invariant are_bursts(burst_from, trails.zones, hits)  // This is what join_zone skips by.
     invariant every j in 0..at { has_links(sets, j, hits, positions, light) }
 
     near = zones.near[hit.sensor]

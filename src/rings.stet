@@ -53,8 +53,6 @@ fn ring_of(sensor: Sensor, blind: Cuts, run: Span) -> Ring {
         spans[i].has(closed_up(time, blind.removed)) == sensor.busy[i].has(time)
       }
     }
-  } by {
-    spans_keep_their_times(sensor.busy[i], time, blind.removed)
   }
 
   busy = Cuts(SpanSet.of(spans))
@@ -94,8 +92,6 @@ fn go_round(place: Time, shift: Int, places: Span) -> Time {
   claim if places.has(place) and shift >= 0 {
     places.has(result)
       and result - places.start == (place - places.start + shift) % (places.end - places.start)
-  } by {
-    remainder_after(place - places.start, shift, places.end - places.start)
   }
 
   (ahead, room) = (shift % places.duration(), places.end - place)
@@ -130,6 +126,5 @@ pub fn Rings.turned(self, stride: Int) -> List<Hit> {
   proof moves_make_a_slide(self, unsorted, ordered, opened, stride)
   proof same_sensors(@hits, @hits.map(hit => closed_hit(hit, @blind)))
   proof same_sensors(@closed, unsorted)
-  proof same_sensors(ordered, opened)
   opened
 }

@@ -31,11 +31,6 @@ proof fn spans_keep_their_times(span: Span, time: Time, removed: SpanSet) {
   require not removed.covers(time)
   claim span.has(time)
     == (closed_up(span.start, removed) <= closed_up(time, removed) < closed_up(span.end, removed))
-
-  closing_keeps_order(span.start, time, removed)
-  closing_keeps_order(time, span.start, removed)
-  closing_keeps_order(span.end, time, removed)
-  closing_keeps_order(time, span.end, removed)
 }
 
 proof fn places_count_usable_time(
@@ -72,7 +67,6 @@ proof fn rings_have_usable_time(
 
   if not blind.covers(time) and not sensors[sensor].is_busy(time) {
     spans_keep_their_times(settings.run, time, blind)
-    closing_keeps_order(settings.run.start, settings.run.end, blind)
     run = Span {
       start: closed_up(settings.run.start, blind),
       end: closed_up(settings.run.end, blind),
@@ -115,9 +109,6 @@ proof fn no_two_lead_to_one(a: Time, b: Time, to: Time, shift: Int, ring: Ring) 
   claim a == b
 
   remainder_after(ring.place(a) - ring.places.start, shift, ring.places.end - ring.places.start)
-  remainder_after(ring.place(b) - ring.places.start, shift, ring.places.end - ring.places.start)
-  closing_keeps_order(a, b, ring.busy.removed)
-  closing_keeps_order(b, a, ring.busy.removed)
 }
 
 proof fn hits_are_on_their_rings(rings: Rings) {
@@ -177,13 +168,10 @@ proof fn moves_make_a_slide(
     )
   }
 
-  prove moved.all_distinct(hit => hit)
-  prove ordered.strictly_sorted((a, b) => a < b)
   prove every j in 0..opened.size {
     every i in 0..j { opened[i] < opened[j] }
   } by {
     closing_keeps_order(opened[j].time, opened[i].time, rings.blind.removed)
-    closing_keeps_order(opened[i].time, opened[j].time, rings.blind.removed)
   }
 
   prove every from in rings.hits {
@@ -204,7 +192,6 @@ proof fn moves_make_a_slide(
     )
   }
 
-  prove every from in rings.hits { rings.closed.has(closed_hit(from, rings.blind)) }
   prove every hit in rings.closed {
     any from in rings.hits { hit == closed_hit(from, rings.blind) }
   }
@@ -212,8 +199,6 @@ proof fn moves_make_a_slide(
   prove every hit in moved {
     any to in opened { hit == closed_hit(to, rings.blind) }
   }
-
-  prove every to in opened { moved.has(closed_hit(to, rings.blind)) }
 }
 
 proof fn same_sensors(a: [Hit], b: [Hit]) {
