@@ -1,7 +1,7 @@
 # flashes
 
 Builds candidate particle events from the hits of a neutrino detector's light sensors, and measures
-exactly how long enough sensors were listening.
+exactly how long enough sensors were listening. Time slides say how many of the events are chance.
 
 ## Running it
 Build it with `stet build -o tmp/flashes`, and try the example run:
@@ -36,6 +36,13 @@ Each kind may be split over several files (repeat `--sensors` or `--busy`), and 
 
 Times are whole nanoseconds, and can be Unix time. A period includes its start but not its end.
 
+Three mistakes in the input can go unnoticed:
+- **A dead sensor counts as listening unless it's marked busy.** So does one whose file of hits was
+  left out. Either can overstate the live time.
+- **A file that's cut short may be accepted.** If `B,200` is cut to `B,20`, that's a hit at 20 ns.
+- **A quoted cell can swallow the rows after it.** A stray `"` in an ignored column starts a cell
+  that runs to the next `"`, and the rows in between are lost.
+
 ## How events are built
 1. Each hit and busy period is moved earlier by its sensor's cable delay. The run's start and end,
    and the results, are in this corrected time.
@@ -57,37 +64,90 @@ far from the rest can make a run slow.
 
 A run is held in memory. Ten million hits on 5,000 sensors take about 6 seconds and 1.4 GB.
 
+## How many events are chance
+`--slides N` (1 to 1000) makes N time slides. Each shifts every sensor's hits by a different amount,
+so that real coincidences fall apart, and counts the events that still form.
+
+- A sensor's usable time is when the detector is live and that sensor isn't busy. It forms a ring.
+- Sensors are numbered from 0, in the order of their names. In slide k, the `prompt`, `delayed` and
+  `noise` hits of sensor i move k × i × S usable nanoseconds later round its ring. S is `--slide-ns`
+  (10000).
+- The moved hits make events by steps 4 and 5, in ordinary time.
+- The **chance** for m sensors is the number of events with at least m sensors in all the slides,
+  divided by N. It's how many such events noise should give this run.
+
+The table of events gains a `chance` column, for each event's number of sensors, and the report ends
+with the chance for `--min-sensors`. `--print slides` lists the slides' events. N × the number of
+sensors × S can't be more than the live time, and the refusal says how many slides fit.
+
+### Choosing `--min-sensors`
+Run with a low `--min-sensors`, and add `--slides 100 --print chance`. This is the table for the
+simulated sea run in test/slides.sh, which has 40 muons among ten seconds of noise:
+
+    min_sensors,events,slide_events,chance
+    2,465,42434,424.340
+    3,40,300,3.000
+    4,40,5,0.050
+    5,40,0,0.000
+    6,1,0,0.000
+
+Each row counts the real and the slides' events that have at least that many sensors. Take the first
+row whose `chance` is as small a share of its `events` as you need. With 2 sensors, about 424 of the
+465 events are noise. `--min-sensors 4` keeps 40 events, and noise would add one in about 20 such
+runs. Give `--min-listening` too, or raising `--min-sensors` raises it and may change the live time.
+
+- **S must be well above light's travel time between sensors that can link,** or real coincidences
+  survive the slide and count as chance. Light takes about 4,500 ns to go 1 km, so a large detector
+  needs `--reach-m` or a longer step. S should be well above the longest real event, too.
+- **0.000 only means that no slide had one,** and not that noise can't make one. N slides can't
+  measure a chance much below 1/N.
+
+Slides are made one at a time, so more of them need no more memory. On ten million hits, each takes
+about 3 seconds, and they add 0.3 GB. Without `--reach-m`, a slide of a run that's nearly all one
+very bright event can take two or three times as long as the real run.
+
 ## What's proved, and what's tested
 The proofs start at the rows that the CSV reader hands over, and at the settings. They stop at the
-finished analysis, before it's counted or printed. They hold for every run that gets that far.
+finished analysis and each slide's events, before they're printed. They hold for every run that gets
+that far.
 
 - **Input** (src/input.stet). The analysis's input has just the sensors, busy periods and hits that
   the rows give, less the cable delays. The same rows in any order, and so however they're split
-  into files, give the same analysis.
-- **Accounts** (src/analysis.stet, as are the rest). Each hit belongs to at most one event. Every
+  into files, give the same analysis and the same slides.
+- **Accounts** (src/analysis.stet, as are the next five). Each hit belongs to at most one event. Every
   hit gets just one fate, and none is made up.
 - **Time.** Live and blind time total the run, and a nanosecond is live exactly when enough sensors
   aren't busy. Every other nanosecond of the run is blind.
 - **Hits that are set aside.** A hit is an `echo`, `outside_run`, `while_busy` or `while_blind`
   exactly when steps 2 and 3 say so. Every other hit is in an event or is `noise`. So no event has a
-  hit from outside the run, from blind time or from a busy sensor, and events never hold two hits
-  that are on one sensor and within the echo window of each other.
+  hit from outside the run, from blind time or from a busy sensor, and real events never hold two
+  hits that are on one sensor and within the echo window of each other.
 - **Groups.** An event's prompt hits are all the remaining hits that a chain of step 4's connections
   leads to from any one of them, and no others. So the search's shortcuts never miss a connection.
 - **Events.** Every event has prompt hits on at least `--min-sensors` sensors, and never on just
   one. Every group with that many sensors is an event. They're in the order of their first hits.
 - **Delayed flashes.** Each delayed hit, and each `follows`, goes to the event that step 6 names. No
   hit that step 6 would link is left as noise.
+- **Slides** (src/slides.stet). A slide has each `prompt`, `delayed` and `noise` hit exactly once,
+  on its own sensor, k × i × S usable nanoseconds round its ring, and has no others. None is outside
+  the run, in blind time or in its sensor's busy time. A slide's events are just the groups of those
+  hits that have `--min-sensors` sensors, in order. Slides are refused exactly when they don't fit.
+- **Chance** (src/chance.stet). Each event that's tallied counts once toward every number of sensors
+  up to its own, and the chance is the tally over N, to the nearest thousandth, with a half going up.
 
 These are only tested:
 - Reading CSV into rows: that no row is skipped, that good input is accepted, and that bad input,
   such as a row for an unknown sensor, is refused.
 - The options and their defaults, and that main passes them and the input on to the analysis.
+- That each of the N slides is tallied or listed once, and that slides leave the real results as
+  they were. The analysis is finished before they start, and they only read it.
 - All that's printed: the report's counts, each event's start, duration and counts, and the tables.
 - That a run finishes, and how long it takes.
 
-The tests compare all four outputs with a slow, separate model, on random runs that are split into
+The tests compare all six outputs with a slow, separate model, on random runs that are split into
 files at random. Some runs are small and crowded. Others have up to 40 sensors over hundreds of
 meters, with hits at the limit of light's travel time. A script runs the built program on 1.5
-million hits, and another limits its time on bright events, over several layouts and reaches.
+million hits, and another limits its time on bright events, over several layouts and reaches. A
+third checks slides on 5,000 sensors with 20,000 blind periods, and the sea run above. A slide's
+time beside the real run's, and its memory, were measured by hand.
 Overflow and indexes are checked at run time.
