@@ -4,7 +4,7 @@ part proofs/analysis
 import ./chains { are_linked, group_around }
 import ./delayed { are_links_right, link_delayed }
 import ./detector { Sensor }
-import ./events { Event, appearances, select_events, sensors_in }
+import ./events { Event, appearances, select_events }
 import ./groups { group_hits }
 import ./hits { Hit, is_echo_of, without_echoes }
 import ./light { Light, Position }
@@ -121,14 +121,14 @@ pub fn analyze(hits: [Hit], sensors: [Sensor], settings: Settings) -> Analysis u
   // An event's prompt hits are all that light connects to any one of them, and no others.
   spec places = sensors.map(sensor => sensor.position)
   claim every event in result.events {
-    sensors_in(event.prompt).size >= settings.min_sensors and every hit in event.prompt {
+    settings.accepts(event.prompt) and every hit in event.prompt {
       event.prompt == group_around(hit, usable, places, settings.light)
     }
   }
 
   // No event is missed.
   claim every hit in usable {
-    if sensors_in(group_around(hit, usable, places, settings.light)).size >= settings.min_sensors {
+    if settings.accepts(group_around(hit, usable, places, settings.light)) {
       any event in result.events { event.prompt.has(hit) }
     }
   }
@@ -150,8 +150,8 @@ pub fn analyze(hits: [Hit], sensors: [Sensor], settings: Settings) -> Analysis u
   positions = sensors.map(sensor => sensor.position)
   groups = group_hits(screened.usable, positions, settings.light)
   spec all_groups = groups
-  selected = select_events(groups, settings.min_sensors)
-  proof events_are_large_groups(selected.events, all_groups, usable, places, settings)
+  selected = select_events(groups, settings.min_sensors, settings.triggers)
+  proof events_are_accepted_groups(selected.events, all_groups, usable, places, settings)
   found = link_delayed(selected, positions, settings.light, settings.delayed_window)
   prove every event in found.events { holds_together(event, usable, places, settings.light) } by {
     links_stay_inside(event, usable, places, settings.light)

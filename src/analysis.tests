@@ -4,6 +4,7 @@ const usual = Settings {
   run: span(0, 10_000),
   light: vacuum,
   min_sensors: 2,
+  triggers: Set(),
   min_listening: 3,
   echo_window: 50,
   delayed_window: 1000,

@@ -58,10 +58,27 @@ pub fn sensor_count(hits: [Hit]) -> Size {
   sensors.size
 }
 
-// A group is an event if enough different sensors are in it.
-pub fn select_events(take groups: List<List<Hit>>, min_sensors: MinSensors) -> Found {
+// The rule, as the claims state it.
+pub spec fn makes_event(group: [Hit], min_sensors: MinSensors, triggers: Set<Size>) -> Bool {
+  sensors_in(group).size >= min_sensors
+    or (sensors_in(group).size >= 2 and any hit in group { triggers.has(hit.sensor) })
+}
+
+// Even a trigger needs a second sensor, since one sensor alone never makes an event.
+fn is_event(group: [Hit], min_sensors: MinSensors, triggers: Set<Size>) -> Bool {
+  claim result == makes_event(group, min_sensors, triggers)
+
+  sensors = sensor_count(group)
+  sensors >= min_sensors or (sensors >= 2 and group.any(hit => triggers.has(hit.sensor)))
+}
+
+pub fn select_events(
+  take groups: List<List<Hit>>,
+  min_sensors: MinSensors,
+  triggers: Set<Size>,
+) -> Found {
   claim result.events.map(event => event.prompt)
-    == (old groups).filter(group => sensors_in(group).size >= min_sensors)
+    == (old groups).filter(group => makes_event(group, min_sensors, triggers))
   claim every event in result.events { event.has_two_sensors() and event.delayed.is_empty() }
   claim every hit: Hit {
     result.count_of(hit) == (old groups).sum(group => group.count_of(hit))
@@ -69,7 +86,7 @@ pub fn select_events(take groups: List<List<Hit>>, min_sensors: MinSensors) -> F
 
   var found = Found {}
   for group in take groups {
-    if sensor_count(group) >= min_sensors {
+    if is_event(group, min_sensors, triggers) {
       found.events.push(Event { prompt: group })
     } else {
       found.noise.append(group)

@@ -4,6 +4,7 @@ import io
 import system
 import ./analysis { analyze }
 import ./chance { Chance }
+import ./detector { sensors_named }
 import ./events { MinSensors }
 import ./input { read_input }
 import ./light { Distance, Light, RefractiveIndex }
@@ -28,6 +29,7 @@ data Options {
   end_ns: Timestamp,  // the first nanosecond after the run
   print: Output = :report,  // all but the report are CSV
   min_sensors: MinSensors = 2,  // different sensors that an event needs
+  trigger: List<Text>,  // a sensor that needs only one other to make an event
   min_listening: Int?,  // listening sensors that live time needs (default: --min-sensors)
   refractive_index: RefractiveIndex = 1.35,  // group index of the water or ice
   tolerance_ns: Window = 10,  // added to light's travel time
@@ -43,13 +45,16 @@ data Options {
     slides is not none or print != :chance, "--print chance needs --slides",
     slides is not none or print != :slides, "--print slides needs --slides"
 
-Options is cli.Cli { hits as "HITS", print as "--print" }
+Options is cli.Cli {
+  hits as "HITS", print as "--print", trigger as "--trigger NAME"
+}
 
-fn Options.settings(self) -> Settings {
+fn Options.settings(self, take triggers: Set<Size>) -> Settings {
   Settings {
     run: Span { start: @start_ns, end: @end_ns },
     light: Light { refractive_index: @refractive_index, tolerance: @tolerance_ns, reach: @reach_m },
     min_sensors: @min_sensors,
+    triggers,
     min_listening: @min_listening else @min_sensors,
     echo_window: @echo_ns,
     delayed_window: @delayed_ns,
@@ -64,7 +69,14 @@ fn main() -> u8 {
     return io.report(1, "flashes: {system.unquoted_line(e.message)}")
   }
 
-  settings = options.settings()
+  triggers = sensors_named(options.trigger, input.sensors) catch e {
+    names = e.names.keys().sorted().map(name => "\"{name}\"").join(" or ")
+    return cli.report(
+      cli.invalid("flashes", "--trigger: there's no sensor {system.unquoted_line(names)}")
+    )
+  }
+
+  settings = options.settings(triggers)
   analysis = analyze(input.hits, input.sensors, settings)
   step = options.slide_ns else default_step
   time_slides = options.slides.map(

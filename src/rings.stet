@@ -63,7 +63,9 @@ fn ring_of(sensor: Sensor, blind: Cuts, run: Span) -> Ring {
 pub fn Rings.new(hits: [Hit], sensors: [Sensor], blind_time: SpanSet, settings: Settings) -> Rings {
   proved require is_blind_time(blind_time, sensors, settings), hits.all_distinct(hit => hit)
   proved require every hit in hits { is_usable(hit.time, hit.sensor, sensors, settings) }
-  claim result.hits == hits and identical(result.sensors, sensors) and result.settings == settings
+  claim result.hits == hits
+    and identical(result.sensors, sensors)
+    and identical(result.settings, settings)
 
   blind = Cuts(blind_time)
   of_sensor = sensors.map(sensor => ring_of(sensor, blind, settings.run))

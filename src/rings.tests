@@ -8,6 +8,7 @@ fn moved(time: Time, shift: Int, busy: List<Span>, blind: [Span], run: Span) -> 
     run,
     light: vacuum,
     min_sensors: 2,
+    triggers: Set(),
     min_listening: 2,
     echo_window: 0,
     delayed_window: 0,

@@ -1,9 +1,9 @@
 // Time slides. Each sensor's hits are shifted by a different amount, so that real coincidences fall
 // apart, and the events that still form are chance.
-import ./analysis { Analysis, events_are_large_groups }
+import ./analysis { Analysis, events_are_accepted_groups }
 import ./chains { group_around }
 import ./detector { Sensor }
-import ./events { Event, appearances, select_events, sensors_in }
+import ./events { Event, appearances, select_events }
 import ./groups { group_hits }
 import ./hits { Hit }
 import ./light { Position }
@@ -25,7 +25,8 @@ pub type Slides {
   positions: List<Position>,
   settings: Settings,
 }
-  claim @settings == @rings.settings and @positions == @rings.sensors.map(sensor => sensor.position)
+  claim identical(@settings, @rings.settings)
+  claim @positions == @rings.sensors.map(sensor => sensor.position)
 
 fn sliding_hits(analysis: Analysis) -> List<Hit> {
   claim every hit: Hit { result.count_of(hit) == analysis.times_kept(hit) }
@@ -68,7 +69,7 @@ pub fn Slides.new(
   claim if succeeds {
     result.count == count
       and result.step == step
-      and result.settings == settings
+      and identical(result.settings, settings)
       and identical(result.rings.sensors, sensors)
       and every hit: Hit { result.rings.hits.count_of(hit) == analysis.times_kept(hit) }
   }
@@ -106,13 +107,12 @@ pub fn Slides.events(self, slide: Int) -> List<Event> uses nothing {
   moved = @hits(slide)
   groups = group_hits(moved, @positions, @settings.light)
   spec all_groups = groups
-  selected = select_events(groups, @settings.min_sensors)
-  proof events_are_large_groups(selected.events, all_groups, moved, @positions, @settings)
+  selected = select_events(groups, @settings.min_sensors, @settings.triggers)
+  proof events_are_accepted_groups(selected.events, all_groups, moved, @positions, @settings)
   take selected.events
 }
 
-// As in the real run, they're just the groups with enough sensors, in the order of their first
-// hits.
+// As in the real run, they're just the groups that make events, in the order of their first hits.
 spec fn are_events_of(
   events: [Event],
   hits: [Hit],
@@ -120,12 +120,12 @@ spec fn are_events_of(
   settings: Settings,
 ) -> Bool {
   (every event in events {
-    sensors_in(event.prompt).size >= settings.min_sensors and every hit in event.prompt {
+    settings.accepts(event.prompt) and every hit in event.prompt {
       event.prompt == group_around(hit, hits, places, settings.light)
     }
   })
     and (every hit in hits {
-      if sensors_in(group_around(hit, hits, places, settings.light)).size >= settings.min_sensors {
+      if settings.accepts(group_around(hit, hits, places, settings.light)) {
         any event in events { event.prompt.has(hit) }
       }
     })

@@ -1,7 +1,7 @@
 // How the stages' claims add up to the claims on the whole analysis.
 part of analysis
 
-pub proof fn events_are_large_groups(
+pub proof fn events_are_accepted_groups(
   events: [Event],
   groups: [List<Hit>],
   usable: [Hit],
@@ -21,17 +21,16 @@ pub proof fn events_are_large_groups(
     every i in 0..j { groups[i][0] < groups[j][0] }
   }
 
-  require events.map(event => event.prompt)
-    == groups.filter(group => sensors_in(group).size >= settings.min_sensors)
+  require events.map(event => event.prompt) == groups.filter(group => settings.accepts(group))
 
   claim every event in events {
-    sensors_in(event.prompt).size >= settings.min_sensors and every hit in event.prompt {
+    settings.accepts(event.prompt) and every hit in event.prompt {
       event.prompt == group_around(hit, usable, places, settings.light)
     }
   }
 
   claim every hit in usable {
-    if sensors_in(group_around(hit, usable, places, settings.light)).size >= settings.min_sensors {
+    if settings.accepts(group_around(hit, usable, places, settings.light)) {
       any event in events { event.prompt.has(hit) }
     }
   }
