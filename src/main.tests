@@ -621,3 +621,49 @@ test "a trigger that isn't a listed sensor is refused, once the input is read" w
       == CommandResult { exit_code: 1, stderr: "flashes: hits:3: there's no sensor E\n" }
   })
 }
+
+fn run_triggered_slides(options: Str) -> CommandResult {
+  run_rows(
+    "--end-ns 10000 --trigger A --slides 2 --slide-ns 1000 {options}",
+    "{in_a_row} D,30,0,0,0",
+    "D,2030 C,3020 B,3030 A,5000 B,5010 B,8000 C,8010 D,8020",
+  )
+}
+
+test "slides use the triggers, and the chance table has rows for dim events" with scenarios {
+  with_tool(() => {
+    expect run_triggered_slides("--min-sensors 4 --print slides")
+      == CommandResult { stdout: "{slide_header}1,5000,30,3,3\n2,5000,30,2,2\n" }
+    expect run_triggered_slides("--min-sensors 4 --print chance")
+      == CommandResult { stdout: "{chance_header}2,1,2,1.000\n3,0,1,0.500\n4,0,0,0.000\n" }
+  })
+}
+
+test "the report lists dim events, but leaves them out of its closing count" with scenarios {
+  expected = """
+    event  start_ns  duration_ns  sensors  prompt_hits  delayed_hits  follows  chance
+        1      5000           10        2            2             0            1.000
+        2      8000           20        3            3             0        1   0.500
+
+    run time (ns)  10000
+      live         10000
+      blind            0
+
+    hits           8
+      prompt       5
+      delayed      0
+      noise        3
+      echo         0
+      outside_run  0
+      while_busy   0
+      while_blind  0
+
+    slides                           2
+    events of 3 or more sensors      1
+      expected by chance         0.500
+
+    """
+  with_tool(() => {
+    expect run_triggered_slides("--min-sensors 3") == CommandResult { stdout: expected }
+  })
+}

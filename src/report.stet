@@ -51,7 +51,9 @@ fn totals(lines: [(Str, Int)]) -> Text {
   unicode.format_table(rows, [:left, :right])
 }
 
-fn slide_totals(chance: Chance, real_events: Size, min_sensors: Size) -> Text {
+fn slide_totals(chance: Chance, events: [Event], min_sensors: Size) -> Text {
+  // A triggered event may have fewer sensors, and then it isn't counted here.
+  real_events = events.count(event => sensor_count(event.prompt) >= min_sensors)
   rows: List<List<Text>> = [
     ["slides", "{chance.slides}"],
     ["events of {min_sensors} or more sensors", "{real_events}"],
@@ -80,7 +82,7 @@ pub fn report(analysis: Analysis, settings: Settings, hits_read: Int, chance: Ch
 
   var text = "{event_list(analysis.events, chance)}\n{times}\n{hits}"
   if chance is some(known) {
-    text += "\n{slide_totals(known, analysis.events.size, settings.min_sensors)}"
+    text += "\n{slide_totals(known, analysis.events, settings.min_sensors)}"
   }
 
   text

@@ -35,12 +35,14 @@ pub fn print_events(events: [Event], chance: Chance?) {
 pub fn print_chance(chance: Chance, events: [Event], min_sensors: Size) {
   var real = Tally()
   real.add(events)
-  var rows: List<Size> = [min_sensors], larger = min_sensors + 1
-  while real.at_least(larger) > 0 or chance.tally.at_least(larger) > 0 {
-    if real.exactly(larger) > 0 or chance.tally.exactly(larger) > 0 { rows.push(larger) }
-    larger += 1
+  var rows: List<Size> = [min_sensors], size = 0
+  while real.at_least(size) > 0 or chance.tally.at_least(size) > 0 {
+    has_events = real.exactly(size) > 0 or chance.tally.exactly(size) > 0
+    if has_events and size != min_sensors { rows.push(size) }
+    size += 1
   }
 
+  rows.sort()
   print_table(["min_sensors", "events", "slide_events", "chance"], rows, sensors => [
     "{sensors}",
     "{real.at_least(sensors)}",
