@@ -667,3 +667,20 @@ test "the report lists dim events, but leaves them out of its closing count" wit
     expect run_triggered_slides("--min-sensors 3") == CommandResult { stdout: expected }
   })
 }
+
+fn triggered_world(edit rng: random.Rng) -> World {
+  world = if rng.below(2) == 0 { World.crowded(edit rng) } else { World.wide(edit rng) }
+  world.with_triggers(edit rng)
+}
+
+test "a run with triggers matches the model, however it's split" (seed: u64) with scenarios {
+  var rng = random.new(seed)
+  world = triggered_world(edit rng)
+  expect_matches_model(world, edit rng)
+}
+
+test "slides with triggers match the model, however it's split" (seed: u64) with scenarios {
+  var rng = random.new(seed)
+  world = triggered_world(edit rng)
+  expect_slides_match_model(world, edit rng)
+}

@@ -17,6 +17,7 @@ pub data World {
   flashes: List<Flash>,
   end: Int,
   min_sensors: Int,
+  triggers: List<Int> = [],
   min_listening: Int,
   index_millionths: Int,
   tolerance: Int,
@@ -105,6 +106,15 @@ pub fn World.wide(edit rng: random.Rng) -> World {
   world
 }
 
+// Names up to four triggers, which may repeat, and often asks for more sensors so that they matter.
+pub fn World.with_triggers(self, edit rng: random.Rng) -> World {
+  World {
+    ..self,
+    min_sensors: min(@min_sensors + rng.below(4), @min_listening),
+    triggers: List.filled_by(1 + rng.below(4), _ => rng.below(@sensors.size)),
+  }
+}
+
 fn decimal(units: Int, places: Size) -> Text {
   (sign, one) = (if units < 0 { "-" } else { "" }, 10.pow(places))
   "{sign}{units.abs() / one}.{(units.abs() % one).zero_pad(places)}"
@@ -114,6 +124,7 @@ pub fn World.options(self) -> Text {
   "--start-ns {start} --end-ns {@end} --min-sensors {@min_sensors} --min-listening {@min_listening}"
     + " --refractive-index {decimal(@index_millionths, 6)} --tolerance-ns {@tolerance}"
     + " --echo-ns {@echo} --delayed-ns {@delayed}"
+    + @triggers.map(sensor => " --trigger s{sensor}").join("")
     + if @reach is some(reach) { " --reach-m {decimal(reach, 3)}" } else { "" }
 }
 
@@ -215,7 +226,9 @@ fn World.grouped(self, take all: List<Flash>) -> List<Flash> {
 
   var events = 0
   for group in 0..all.size {
-    if sensors_in(all.filter(flash => flash.group == group)) < @min_sensors { continue }
+    members = all.filter(flash => flash.group == group)
+    needed = if members.any(flash => @triggers.has(flash.sensor)) { 2 } else { @min_sensors }
+    if sensors_in(members) < needed { continue }
     events += 1
     for edit flash in all {
       if flash.group == group { flash = Flash { ..flash, fate: "prompt", event: events } }
@@ -357,7 +370,7 @@ fn World.event_sizes(self) -> List<Int> {
 pub fn World.expected_chance(self, events: [SlideEvent], slides: Int) -> Text {
   (real, slid) = (@event_sizes(), events.map(event => event.sensors))
   var text = "min_sensors,events,slide_events,chance\n"
-  for least in @min_sensors..=@sensors.size {
+  for least in 1..=@sensors.size {
     if least != @min_sensors and not real.has(least) and not slid.has(least) { continue }
     text += "{least},{real.count(size => size >= least)},{slid.count(size => size >= least)},"
     text += "{chance_of(least, events, slides)}\n"
@@ -381,7 +394,7 @@ pub fn World.expected_totals_with_chance(self, events: [SlideEvent], slides: Int
   @expected_totals() + [
     "",
     "slides {slides}",
-    "events of {@min_sensors} or more sensors {@event_sizes().size}",
+    "events of {@min_sensors} or more sensors {@event_sizes().count(size => size >= @min_sensors)}",
     "expected by chance {chance_of(@min_sensors, events, slides)}",
   ]
 }

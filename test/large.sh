@@ -62,3 +62,13 @@ tail -n +2 hits | LC_ALL=C sort > given
 tail -n +2 fates | cut -d, -f1,2 | LC_ALL=C sort | cmp given -
 awk -F, 'NR > 1 { count[$4]++ } END { for (fate in count) print fate, count[fate] }' fates > counts
 while read -r fate count; do expect_line "$fate +$count"; done < counts
+
+# With every sensor a trigger, two sensors are enough again. The million lone hits are still noise.
+flashes --min-sensors 5000 $(awk -F, 'NR > 1 { print "--trigger", $1 }' sensors) hits > triggered
+cmp whole triggered
+
+# One trigger keeps the ten muons on its string, beside the bright event.
+flashes --min-sensors 11 --trigger s103 hits > whole
+expect_line '1 +1000200000 +513 +10 +10 +1'
+expect_line 'prompt +500100'
+expect_line 'delayed +10'

@@ -40,6 +40,11 @@ flashes --sensors strings --busy busy --end-ns 2000000000 --min-listening 5000 -
   --min-sensors 10 --slides 5 --print slides planted
 cmp expected out
 
+# Ten sensors are now too few, but a trigger keeps the one event in 500 that it's in.
+flashes --sensors strings --busy busy --end-ns 2000000000 --min-listening 5000 --reach-m 150 \
+  --min-sensors 11 --trigger s0007 --slides 3 --print slides planted
+awk 'NR == 1 || NR % 500 == 2' expected | cmp - out
+
 # A slide takes a bright event apart, into bursts that each have nothing to link to.
 awk 'BEGIN {
   print "sensor,time_ns"
