@@ -113,7 +113,7 @@ pub fn Slides.events(self, slide: Int) -> List<Event> uses nothing {
 }
 
 // As in the real run, they're just the groups that make events, in the order of their first hits.
-spec fn are_events_of(
+pub spec fn are_events_of(
   events: [Event],
   hits: [Hit],
   places: [Position],
