@@ -4,7 +4,7 @@ part proofs/input
 import cli
 import csv
 import ./analysis { analyze }
-import ./detector { Sensor }
+import ./detector { Sensor, sensors_named }
 import ./hits { Hit, in_time_order }
 import ./light { Coordinate, Position }
 import ./records { BadInput, BadRecord, each_record }
@@ -228,6 +228,16 @@ pub proof fn splitting_is_ignored(a: Input, b: Input, settings: Settings) {
   claim identical(a.sensors, b.sensors) and identical(a.hits, b.hits)
   claim if analyze(a.hits, a.sensors, settings) returns first {
     if analyze(b.hits, b.sensors, settings) returns second { identical(first, second) }
+  }
+
+  sensors_are_the_same(a, b)
+}
+
+// So are the triggers that go into those settings.
+pub proof fn splitting_leaves_triggers(a: Input, b: Input, names: [Text]) {
+  require is_permutation(a.sensor_rows, b.sensor_rows), is_permutation(a.busy_rows, b.busy_rows)
+  claim if sensors_named(names, a.sensors) returns first {
+    sensors_named(names, b.sensors) returns second and identical(first, second)
   }
 
   sensors_are_the_same(a, b)

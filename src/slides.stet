@@ -1,6 +1,8 @@
 // Time slides. Each sensor's hits are shifted by a different amount, so that real coincidences fall
 // apart, and the events that still form are chance.
-import ./analysis { Analysis, events_are_accepted_groups }
+part proofs/slides
+
+import ./analysis { Analysis, analyze, events_are_accepted_groups }
 import ./chains { group_around }
 import ./detector { Sensor }
 import ./events { Event, appearances, select_events }
@@ -9,7 +11,13 @@ import ./hits { Hit }
 import ./light { Position }
 import ./rings { Rings }
 import ./run_settings { Settings }
-import ./sliding { has_same_counts, is_blind_time, is_slide_of, is_usable }
+import ./sliding {
+  has_same_counts, is_blind_time, is_slide_of, is_usable, slides_to, usable_before,
+}
+import ./times { Time }
+import ./triggers {
+  adds_triggers, differ_only_in_triggers, events_stay, keeps_events, triggers_leave_screening,
+}
 
 pub type SlideCount = Int where 1 <= it <= 1000
 pub type Step = Int where 1 <= it <= 100_000_000_000_000_000
@@ -136,4 +144,32 @@ pub spec fn are_events_of(
           and events[i].prompt[0] < events[j].prompt[0]
       }
     }
+}
+
+// Adding triggers never loses a slide's event, or changes its prompt hits.
+pub proof fn more_triggers_keep_slide_events(
+  hits: [Hit],
+  sensors: [Sensor],
+  fewer: Settings,
+  more: Settings,
+  count: SlideCount,
+  step: Step,
+  slide: Int,
+) {
+  require sensors.size > 0, hits.all(hit => hit.sensor < sensors.size), hits.sorted((x, y) => x < y)
+  require adds_triggers(fewer, more), 1 <= slide <= count
+  claim if Slides(count, step, analyze(hits, sensors, fewer), sensors, fewer) returns a {
+    if Slides(count, step, analyze(hits, sensors, more), sensors, more) returns b {
+      if a.events(slide) returns before {
+        if b.events(slide) returns after { keeps_events(before, after) }
+      }
+    }
+  }
+
+  triggers_leave_screening(hits, sensors, fewer, more)
+  if Slides(count, step, analyze(hits, sensors, fewer), sensors, fewer) returns a {
+    if Slides(count, step, analyze(hits, sensors, more), sensors, more) returns b {
+      slide_events_stay(a, b, slide)
+    }
+  }
 }

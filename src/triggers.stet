@@ -9,17 +9,17 @@ import ./screening { Verdict, screened_as, verdict }
 import ./slides { are_events_of }
 import ./times { Time }
 
-spec fn differ_only_in_triggers(a: Settings, b: Settings) -> Bool {
+pub spec fn differ_only_in_triggers(a: Settings, b: Settings) -> Bool {
   identical(b, Settings { ..a, triggers: b.triggers })
 }
 
-spec fn adds_triggers(fewer: Settings, more: Settings) -> Bool {
+pub spec fn adds_triggers(fewer: Settings, more: Settings) -> Bool {
   differ_only_in_triggers(fewer, more)
     and every sensor in fewer.triggers { more.triggers.has(sensor) }
 }
 
 // Each event is still there, with just the same prompt hits.
-spec fn keeps_events(before: [Event], after: [Event]) -> Bool {
+pub spec fn keeps_events(before: [Event], after: [Event]) -> Bool {
   every event in before {
     any kept in after { kept.prompt == event.prompt }
   }
@@ -78,7 +78,7 @@ proof fn verdicts_are_the_same(hits: [Hit], sensors: [Sensor], a: Settings, b: S
   prove every hit: Hit { verdict(hit, sensors, a) == verdict(hit, sensors, b) }
 }
 
-proof fn events_stay(
+pub proof fn events_stay(
   before: [Event],
   after: [Event],
   hits: [Hit],
