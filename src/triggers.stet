@@ -5,7 +5,7 @@ import ./events { Event }
 import ./hits { Hit }
 import ./light { Position }
 import ./run_settings { Settings }
-import ./screening { Verdict, screened_as, verdict }
+import ./screening { screened_as }
 import ./slides { are_events_of }
 import ./times { Time }
 
@@ -41,8 +41,6 @@ pub proof fn triggers_leave_screening(hits: [Hit], sensors: [Sensor], a: Setting
         and every hit: Hit { first.times_kept(hit) == second.times_kept(hit) }
     }
   }
-
-  verdicts_are_the_same(hits, sensors, a, b)
 }
 
 // Adding triggers never loses an event, or changes an event's prompt hits.
@@ -58,7 +56,6 @@ pub proof fn more_triggers_keep_events(
     if analyze(hits, sensors, more) returns after { keeps_events(before.events, after.events) }
   }
 
-  verdicts_are_the_same(hits, sensors, fewer, more)
   events_stay(
     analyze(hits, sensors, fewer).events,
     analyze(hits, sensors, more).events,
@@ -67,15 +64,6 @@ pub proof fn more_triggers_keep_events(
     fewer,
     more,
   )
-}
-
-proof fn verdicts_are_the_same(hits: [Hit], sensors: [Sensor], a: Settings, b: Settings) {
-  require differ_only_in_triggers(a, b)
-  claim every wanted: Verdict {
-    screened_as(wanted, hits, sensors, a) == screened_as(wanted, hits, sensors, b)
-  }
-
-  prove every hit: Hit { verdict(hit, sensors, a) == verdict(hit, sensors, b) }
 }
 
 pub proof fn events_stay(
@@ -94,8 +82,5 @@ pub proof fn events_stay(
     any kept in after { kept.prompt == event.prompt }
   } by {
     prove event.prompt.size > 0 and more.accepts(event.prompt)
-    first = event.prompt[0]
-    prove hits.has(first)
-    prove any kept in after { kept.prompt.has(first) }
   }
 }

@@ -1,30 +1,12 @@
 // Why triggers don't change where hits slide to.
 part of slides
 
-proof fn usable_time_is_the_same(
-  time: Time,
-  sensor: Size,
-  sensors: [Sensor],
-  a: Settings,
-  b: Settings,
-) {
-  decreases time - a.run.start
-  require differ_only_in_triggers(a, b)
-  claim usable_before(time, sensor, sensors, a) == usable_before(time, sensor, sensors, b)
-
-  if time > a.run.start { usable_time_is_the_same(time - 1, sensor, sensors, a, b) }
-}
-
 proof fn moves_are_the_same(stride: Int, sensors: [Sensor], a: Settings, b: Settings) {
   require differ_only_in_triggers(a, b)
   claim every from: Hit {
     every to: Hit {
       slides_to(from, to, stride, sensors, a) == slides_to(from, to, stride, sensors, b)
     }
-  } by {
-    usable_time_is_the_same(a.run.end, from.sensor, sensors, a, b)
-    usable_time_is_the_same(from.time, from.sensor, sensors, a, b)
-    usable_time_is_the_same(to.time, to.sensor, sensors, a, b)
   }
 }
 
@@ -89,8 +71,6 @@ proof fn slid_hits_are_the_same(first: [Hit], second: [Hit], stride: Int, a: Rin
   prove every to in second { first.has(to) } by {
     slide_has_every_move(to, first, a.hits, stride, a.sensors, a.settings)
   }
-
-  same_members_sorted(first, second, (x, y) => x < y)
 }
 
 proof fn slide_events_stay(a: Slides, b: Slides, slide: Int) {
