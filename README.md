@@ -53,6 +53,7 @@ Three mistakes in the input can go unnoticed:
 4. Two of the remaining hits connect if they're on different sensors, and their gap is at most
    distance × `--refractive-index` (1.35) / c + `--tolerance-ns` (10). Chains of them form groups.
 5. A group with `--min-sensors` (2) or more different sensors is an event, and its hits are `prompt`.
+   So is a group that has a `--trigger` sensor and at least one other.
 6. Any other hit is `delayed` if it's within `--delayed-ns` (10000) after a prompt hit, and joins
    the event of the latest one. An event whose first hit is delayed like that `follows` that event.
    The rest are `noise`.
@@ -64,6 +65,16 @@ far from the rest can make a run slow.
 
 A run is held in memory. Ten million hits on 5,000 sensors take about 6 seconds and 1.4 GB.
 
+### Keeping dim events
+A high `--min-sensors` throws dim flashes away. `--trigger NAME`, which may be repeated, keeps those
+that a trusted sensor saw, such as a muon tagger. NAME has to match a listed sensor exactly.
+
+- **A trigger's hit still has to connect to another sensor's,** since one sensor alone never makes an
+  event. A hit that's set aside triggers nothing.
+- A triggered event is an ordinary one. The other events keep their prompt hits, but it can change
+  their numbers, their delayed hits and which event they follow.
+- `--min-listening` still defaults to `--min-sensors`, and can't be below it.
+
 ## How many events are chance
 `--slides N` (1 to 1000) makes N time slides. Each shifts every sensor's hits by a different amount,
 so that real coincidences fall apart, and counts the events that still form.
@@ -72,13 +83,14 @@ so that real coincidences fall apart, and counts the events that still form.
 - Sensors are numbered from 0, in the order of their names. In slide k, the `prompt`, `delayed` and
   `noise` hits of sensor i move k × i × S usable nanoseconds later round its ring. S is `--slide-ns`
   (10000).
-- The moved hits make events by steps 4 and 5, in ordinary time.
+- The moved hits make events by steps 4 and 5, with the same triggers, in ordinary time.
 - The **chance** for m sensors is the number of events with at least m sensors in all the slides,
   divided by N. It's how many such events noise should give this run.
 
 The table of events gains a `chance` column, for each event's number of sensors, and the report ends
-with the chance for `--min-sensors`. `--print slides` lists the slides' events. N × the number of
-sensors × S can't be more than the live time, and the refusal says how many slides fit.
+with the count and chance of events that have at least `--min-sensors`. `--print slides` lists the
+slides' events. N × the number of sensors × S can't be more than the live time, and the refusal says
+how many slides fit.
 
 ### Choosing `--min-sensors`
 Run with a low `--min-sensors`, and add `--slides 100 --print chance`. This is the table for the
@@ -101,6 +113,8 @@ runs. Give `--min-listening` too, or raising `--min-sensors` raises it and may c
   needs `--reach-m` or a longer step. S should be well above the longest real event, too.
 - **0.000 only means that no slide had one,** and not that noise can't make one. N slides can't
   measure a chance much below 1/N.
+- **With `--trigger`, there may be rows below `--min-sensors`.** The only dim events in them are the
+  triggered ones, so they don't show what a lower `--min-sensors` would give.
 
 Slides are made one at a time, so more of them need no more memory. On ten million hits, each takes
 about 3 seconds, and they add 0.3 GB. Without `--reach-m`, a slide of a run that's nearly all one
@@ -124,14 +138,19 @@ that far.
   hits that are on one sensor and within the echo window of each other.
 - **Groups.** An event's prompt hits are all the remaining hits that a chain of step 4's connections
   leads to from any one of them, and no others. So the search's shortcuts never miss a connection.
-- **Events.** Every event has prompt hits on at least `--min-sensors` sensors, and never on just
-  one. Every group with that many sensors is an event. They're in the order of their first hits.
+- **Events.** Every event has prompt hits on at least `--min-sensors` sensors, or on a trigger and
+  another sensor, and never on just one. Every such group is an event. They're in the order of their
+  first hits.
 - **Delayed flashes.** Each delayed hit, and each `follows`, goes to the event that step 6 names. No
   hit that step 6 would link is left as noise.
 - **Slides** (src/slides.stet). A slide has each `prompt`, `delayed` and `noise` hit exactly once,
   on its own sensor, k × i × S usable nanoseconds round its ring, and has no others. None is outside
   the run, in blind time or in its sensor's busy time. A slide's events are just the groups of those
-  hits that have `--min-sensors` sensors, in order. Slides are refused exactly when they don't fit.
+  hits that step 5 accepts, in order. Slides are refused exactly when they don't fit.
+- **Triggers** (src/triggers.stet, src/slides.stet and src/detector.stet). Adding triggers never
+  loses an event or changes its prompt hits, in the run or in a slide. Triggers never change the live
+  time, or which hits are set aside. They're just the sensors that were named, whatever the order or
+  repeats, and the names are refused exactly when one isn't listed.
 - **Chance** (src/chance.stet). Each event that's tallied counts once toward every number of sensors
   up to its own, and the chance is the tally over N, to the nearest thousandth, with a half going up.
 
@@ -146,8 +165,8 @@ These are only tested:
 
 The tests compare all six outputs with a slow, separate model, on random runs that are split into
 files at random. Some runs are small and crowded. Others have up to 40 sensors over hundreds of
-meters, with hits at the limit of light's travel time. A script runs the built program on 1.5
-million hits, and another limits its time on bright events, over several layouts and reaches. A
-third checks slides on 5,000 sensors with 20,000 blind periods, and the sea run above. A slide's
-time beside the real run's, and its memory, were measured by hand.
+meters, with hits at the limit of light's travel time. Both are tried with and without triggers.
+A script runs the built program on 1.5 million hits, and another limits its time on bright events,
+over several layouts and reaches. A third checks slides on 5,000 sensors with 20,000 blind periods,
+and the sea run above. A slide's time beside the real run's, and its memory, were measured by hand.
 Overflow and indexes are checked at run time.
