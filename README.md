@@ -121,46 +121,47 @@ about 3 seconds, and they add 0.3 GB. Without `--reach-m`, a slide of a run that
 very bright event can take two or three times as long as the real run.
 
 ## What's proved, and what's tested
-The proofs start at the rows that the CSV reader hands over, and at the settings. They stop at the
-finished analysis and each slide's events, before they're printed. They hold for every run that gets
-that far.
+The proofs cover the work between reading the files and printing the results. They hold for every
+run that finishes. The steps are those of "How events are built".
 
-- **Input** (src/input.stet). The analysis's input has just the sensors, busy periods and hits that
-  the rows give, less the cable delays. The same rows in any order, and so however they're split
-  into files, give the same analysis and the same slides.
-- **Accounts** (src/analysis.stet, as are the next five). Each hit belongs to at most one event. Every
-  hit gets just one fate, and none is made up.
-- **Time.** Live and blind time total the run, and a nanosecond is live exactly when enough sensors
-  aren't busy. Every other nanosecond of the run is blind.
+- **Input.** The program works on just the sensors, busy periods and hits in the rows that it read,
+  less the cable delays. The same rows give the same results and the same slides, in any order and
+  however they're split into files.
+- **Every hit is accounted for.** It gets just one fate, such as `prompt` or `echo`, and belongs to
+  at most one event. No hit is made up.
+- **Time.** Live and blind time total the run. A nanosecond of the run is live exactly when enough
+  sensors aren't marked busy, and is otherwise blind.
 - **Hits that are set aside.** A hit is an `echo`, `outside_run`, `while_busy` or `while_blind`
   exactly when steps 2 and 3 say so. Every other hit is in an event or is `noise`. So no event has a
-  hit from outside the run, from blind time or from a busy sensor, and real events never hold two
-  hits that are on one sensor and within the echo window of each other.
-- **Groups.** An event's prompt hits are all the remaining hits that a chain of step 4's connections
-  leads to from any one of them, and no others. So the search's shortcuts never miss a connection.
-- **Events.** Every event has prompt hits on at least `--min-sensors` sensors, or on a trigger and
-  another sensor, and never on just one. Every such group is an event. They're in the order of their
-  first hits.
+  hit from outside the run, from blind time or from a busy sensor. Except in a slide, no event has
+  two hits of one sensor within `--echo-ns` of each other.
+- **Groups.** An event's prompt hits are one whole group from step 4. No hit that connects to them
+  is left out, and no other hit is let in.
+- **Events.** A group is an event exactly when it has at least `--min-sensors` sensors, or a trigger
+  and another sensor. One sensor alone never makes one. Events are in the order of their first hits.
 - **Delayed flashes.** Each delayed hit, and each `follows`, goes to the event that step 6 names. No
   hit that step 6 would link is left as noise.
-- **Slides** (src/slides.stet). A slide has each `prompt`, `delayed` and `noise` hit exactly once,
-  on its own sensor, k × i × S usable nanoseconds round its ring, and has no others. None is outside
-  the run, in blind time or in its sensor's busy time. A slide's events are just the groups of those
-  hits that step 5 accepts, in order. Slides are refused exactly when they don't fit.
-- **Triggers** (src/triggers.stet, src/slides.stet and src/detector.stet). Adding triggers never
-  loses an event or changes its prompt hits, in the run or in a slide. Triggers never change the live
-  time, or which hits are set aside. They're just the sensors that were named, whatever the order or
-  repeats, and the names are refused exactly when one isn't listed.
-- **Chance** (src/chance.stet). Each event that's tallied counts once toward every number of sensors
-  up to its own, and the chance is the tally over N, to the nearest thousandth, with a half going up.
+- **Slides.** A slide has each `prompt`, `delayed` and `noise` hit exactly once, and no others. Each
+  stays on its own sensor, and moves just as far as "How many events are chance" says. None lands
+  outside the run, in blind time or in its sensor's busy time. The moved hits make events exactly by
+  steps 4 and 5. Slides are refused exactly when they don't fit in the live time.
+- **Triggers.** Adding triggers never loses an event or changes its prompt hits, in the run or in a
+  slide. Triggers never change the live time, or which hits are set aside. They're just the sensors
+  that were named, whatever the order or repeats, and are refused exactly when one isn't listed.
+- **Chance, in part.** Counting an event adds one to the count for every number of sensors up to its
+  own. Dividing a count rounds to the nearest thousandth, with a half going up. That the counts start
+  at zero, take in each of the N slides once and are divided by N is only tested.
+
+The claims are in src/, in input.stet, analysis.stet, slides.stet, triggers.stet, detector.stet and
+chance.stet.
 
 These are only tested:
-- Reading CSV into rows: that no row is skipped, that good input is accepted, and that bad input,
-  such as a row for an unknown sensor, is refused.
-- The options and their defaults, and that main passes them and the input on to the analysis.
-- That each of the N slides is tallied or listed once, and that slides leave the real results as
-  they were. The analysis is finished before they start, and they only read it.
-- All that's printed: the report's counts, each event's start, duration and counts, and the tables.
+- Reading the files: that no file or row is skipped, that each cell is read as it's written, that
+  good input is accepted, and that bad input, such as a row for an unknown sensor, is refused.
+- The options and their defaults, and that they and the input reach the proved code unchanged.
+- That slides leave the real results as they were. Those are finished before the slides start.
+- All that's printed: the report's counts, each event's start, duration, counts and chance, the
+  tables, the messages and the exit codes.
 - That a run finishes, and how long it takes.
 
 The tests compare all six outputs with a slow, separate model, on random runs that are split into
