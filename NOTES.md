@@ -1,10 +1,7 @@
 # Notes
 
 ## Open questions for the owner
-- **Should a trigger sensor's hit that connects to no other be an event?** The ticket for `--trigger`
-  says "however few sensors it has", but SPEC.md says that one sensor alone never makes an event, and
-  the ticket doesn't lift that. So rule 2 stands, and such a hit stays `noise` or `delayed`, in the run,
-  and is no event in a slide. Lifting it would make an event of every noise hit on a trigger sensor.
+There are none.
 
 ## Rules that must always hold
 1. Each hit belongs to at most one event, and no hit goes missing from the accounts.
@@ -25,7 +22,7 @@
 14. Triggers never change the live time, or which hits are set aside.
 
 ## Other rules
-The owner has settled these eight:
+The owner has settled these nine:
 - Two hits on different sensors connect if their gap is *at most* light's travel time between the
   sensors, plus a tolerance. A shorter gap counts too.
 - A delayed flash may be a stray hit, which joins the earlier event, or a second event, which stays
@@ -37,6 +34,7 @@ The owner has settled these eight:
 - The defaults suit a small detector in water. `--reach-m` is optional, and nothing warns without it.
 - A file's last line needs no line ending, so a file that's cut short may be accepted.
 - A hit that's set aside still has echoes, which can cost an event in live time.
+- A trigger's hit that connects to no other sensor's is no event, in the run or in a slide.
 
 For time slides:
 - In slide k, sensor i's hits move k × i × `--slide-ns` later round the ring of that sensor's usable

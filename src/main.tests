@@ -639,6 +639,16 @@ test "slides use the triggers, and the chance table has rows for dim events" wit
   })
 }
 
+test "a trigger alone never makes an event in a slide" with scenarios {
+  with_tool(() => {
+    expect run_rows(
+      "--end-ns 100000 --trigger T --slides 2 --print chance",
+      "A,0,0,0,0 B,10,0,0,0 T,200,0,0,0",
+      "A,500 B,510 T,50000 T,50200",
+    ) == CommandResult { stdout: "{chance_header}2,1,0,0.000\n" }
+  })
+}
+
 test "the report lists dim events, but leaves them out of its closing count" with scenarios {
   expected = """
     event  start_ns  duration_ns  sensors  prompt_hits  delayed_hits  follows  chance
