@@ -38,7 +38,10 @@ Times are whole nanoseconds, and can be Unix time. A period includes its start b
 
 Three mistakes in the input can go unnoticed:
 - **A dead sensor counts as listening unless it's marked busy.** So does one whose file of hits was
-  left out. Either can overstate the live time.
+  left out. Either can overstate the live time. The input can't say that a sensor is dead, and a busy
+  row is moved earlier by the cable delay, while the run isn't. So to cover the whole run, **add the
+  sensor's cable delay to the run's start and end.** If A's is 5000, in a run from 0 to 100000, the
+  row is `A,5000,105000`. `A,0,100000` would leave A listening for the last 5,000 ns.
 - **A file that's cut short may be accepted.** If `B,200` is cut to `B,20`, that's a hit at 20 ns.
 - **A quoted cell can swallow the rows after it.** A stray `"` in an ignored column starts a cell
   that runs to the next `"`, and the rows in between are lost.

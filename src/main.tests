@@ -402,6 +402,18 @@ fn run_rows(options: Str, sensors: Str, hits: Str, busy: Str = "") -> CommandRes
   run_command("--sensors sensors --busy busy --start-ns 0 {options} hits")
 }
 
+test "README.md's busy row for a dead sensor has to allow for the cable delay" with scenarios {
+  (busy, periods) = each(
+    ("A,5000,105000", "0,100000,100000,blind"),
+    ("A,0,100000", "0,95000,95000,blind\n95000,100000,5000,live"),
+  )
+
+  with_tool(() => {
+    expect run_rows("--end-ns 100000 --print periods", "A,0,0,0,5000 B,10,0,0,5000", "B,6000", busy)
+      == CommandResult { stdout: "start_ns,end_ns,duration_ns,state\n{periods}\n" }
+  })
+}
+
 test "hits slide in corrected time, by their names' order and the default step" with scenarios {
   with_tool(() => {
     expect run_rows(
