@@ -499,6 +499,22 @@ test "a run with no events still has a chance" with scenarios {
   })
 }
 
+// Ten sensors, a meter apart, see each pulse of a lamp. There's no noise.
+fn run_lamp(pulses: Size, period: Int) -> CommandResult {
+  run_rows(
+    "--end-ns {pulses * period} --slides 100 --print chance",
+    List.filled_by(10, i => "s{i},{i},0,0,0").join(" "),
+    List.filled_by(10 * pulses, n => "s{n % 10},{n / 10 * period + n % 10 * 4}").join(" "),
+  )
+}
+
+test "a lamp that pulses at 1 kHz doesn't count as chance" with scenarios {
+  with_tool(() => {
+    expect run_lamp(1000, 1_000_000)
+      == CommandResult { stdout: "{chance_header}2,1000,0,0.000\n10,1000,0,0.000\n" }
+  })
+}
+
 test "each event has the chance for its number of sensors" with scenarios {
   options = "--end-ns 10000 --slides 2 --slide-ns 1000"
   hits = "A,500 B,520 C,540 A,5000 B,5010 B,7000 A,8000"
