@@ -515,6 +515,14 @@ test "a lamp that pulses at 1 kHz doesn't count as chance" with scenarios {
   })
 }
 
+test "with the default step, no lamp with a round period counts as chance" with scenarios {
+  period = each(10, 20, 25, 40, 50) * each(10_000, 100_000, 1_000_000, 100_000_000)
+  with_tool(() => {
+    expect run_lamp(100, period)
+      == CommandResult { stdout: "{chance_header}2,100,0,0.000\n10,100,0,0.000\n" }
+  })
+}
+
 test "each event has the chance for its number of sensors" with scenarios {
   options = "--end-ns 10000 --slides 2 --slide-ns 1000"
   hits = "A,500 B,520 C,540 A,5000 B,5010 B,7000 A,8000"
