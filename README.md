@@ -85,7 +85,7 @@ so that real coincidences fall apart, and counts the events that still form.
 - A sensor's usable time is when the detector is live and that sensor isn't busy. It forms a ring.
 - Sensors are numbered from 0, in the order of their names. In slide k, the `prompt`, `delayed` and
   `noise` hits of sensor i move k × i × S usable nanoseconds later round its ring. S is `--slide-ns`
-  (10000).
+  (9973).
 - The moved hits make events by steps 4 and 5, with the same triggers, in ordinary time.
 - The **chance** for m sensors is the number of events with at least m sensors in all the slides,
   divided by N. It's how many such events noise should give this run.
@@ -100,20 +100,23 @@ Run with a low `--min-sensors`, and add `--slides 100 --print chance`. This is t
 simulated sea run in test/slides.sh, which has 40 muons among ten seconds of noise:
 
     min_sensors,events,slide_events,chance
-    2,465,42434,424.340
-    3,40,300,3.000
-    4,40,5,0.050
+    2,465,42117,421.170
+    3,40,238,2.380
+    4,40,3,0.030
     5,40,0,0.000
     6,1,0,0.000
 
 Each row counts the real and the slides' events that have at least that many sensors. Take the first
-row whose `chance` is as small a share of its `events` as you need. With 2 sensors, about 424 of the
-465 events are noise. `--min-sensors 4` keeps 40 events, and noise would add one in about 20 such
+row whose `chance` is as small a share of its `events` as you need. With 2 sensors, about 421 of the
+465 events are noise. `--min-sensors 4` keeps 40 events, and noise would add one in about 30 such
 runs. Give `--min-listening` too, or raising `--min-sensors` raises it and may change the live time.
 
 - **S must be well above light's travel time between sensors that can link,** or real coincidences
   survive the slide and count as chance. Light takes about 4,500 ns to go 1 km, so a large detector
   needs `--reach-m` or a longer step. S should be well above the longest real event, too.
+- **Check a surprising chance with another `--slide-ns`.** Some steps bring real hits together again,
+  and no step suits every run, not even the default. A slide can line one pulse of a steady lamp up
+  with another, which round steps often do. A busy period as long as a sensor's shift can undo it.
 - **0.000 only means that no slide had one,** and not that noise can't make one. N slides can't
   measure a chance much below 1/N.
 - **With `--trigger`, there may be rows below `--min-sensors`.** The only dim events in them are the

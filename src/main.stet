@@ -15,7 +15,8 @@ import ./spans { Span }
 import ./tables
 import ./times { Timestamp, Window }
 
-const default_step = 10_000
+// This is prime. A round step would line one pulse of a steady lamp up with another.
+const default_step = 9973
 
 type Files = List<cli.FileOrDash> where it.size > 0
 type Output = report | events | hits | periods | chance | slides
@@ -37,7 +38,7 @@ data Options {
   echo_ns: Window = 100,  // how long after a hit its sensor may echo
   delayed_ns: Window = 10_000,  // how long after an event a flash is linked to it
   slides: SlideCount?,  // make this many time slides, to count the events that are chance
-  slide_ns: Step?,  // the slides' step (default: 10000)
+  slide_ns: Step?,  // the slides' step (default: 9973)
 }
   where start_ns < end_ns, "--end-ns must be after --start-ns",
     (min_listening else min_sensors) >= min_sensors, "--min-listening can't be below --min-sensors",

@@ -414,13 +414,25 @@ test "README.md's busy row for a dead sensor has to allow for the cable delay" w
   })
 }
 
-test "hits slide in corrected time, by their names' order and the default step" with scenarios {
+test "hits slide in corrected time, by their names' order and the step" with scenarios {
+  (step, events) =
+    each(("--slide-ns 10000", "1,5000,20,2,2\n"), ("", "1,4993,7,2,2\n1,29978,12,2,2\n"))
+
   with_tool(() => {
     expect run_rows(
-      "--end-ns 30000 --slides 1 --print slides",
+      "--end-ns 30000 --slides 1 --print slides {step}",
       "9,10,0,0,300 X,20,0,0,0 10,0,0,0,40",
       "10,5040 9,25320 10,30030 9,20305",
-    ) == CommandResult { stdout: "{slide_header}1,5000,20,2,2\n" }
+    ) == CommandResult { stdout: "{slide_header}{events}" }
+  })
+}
+
+test "the default step is 9973 ns, both in a slide and in what fits" with scenarios {
+  hits = "A,10000 B,37 C,20000"
+  with_tool(() => {
+    expect run_rows("--end-ns 29919 --slides 1 --print slides", in_a_row, hits)
+      == CommandResult { stdout: "{slide_header}1,10000,27,3,3\n" }
+    expect run_rows("--end-ns 29918 --slides 1", in_a_row, hits) == too_many_slides(0)
   })
 }
 
@@ -515,11 +527,29 @@ test "a lamp that pulses at 1 kHz doesn't count as chance" with scenarios {
   })
 }
 
-test "with the default step, no lamp with a round period counts as chance" with scenarios {
+test "the default step parts lamps with round periods, but for one slide at 10 kHz" with scenarios {
   period = each(10, 20, 25, 40, 50) * each(10_000, 100_000, 1_000_000, 100_000_000)
+
+  // No step suits every run. Slide 53 moves the three pairs of sensors that are seven apart by
+  // 53 × 7 × 9973 ns, which is 17 ns short of 37 of this lamp's periods.
+  pairs = if period == 100_000 { "300,3.000" } else { "0,0.000" }
   with_tool(() => {
     expect run_lamp(100, period)
-      == CommandResult { stdout: "{chance_header}2,100,0,0.000\n10,100,0,0.000\n" }
+      == CommandResult { stdout: "{chance_header}2,100,{pairs}\n10,100,0,0.000\n" }
+  })
+}
+
+test "a step that's given is used, even if it lines a lamp's pulses up" with scenarios {
+  (step, rows) =
+    each(("", "2,5,0,0.000\n3,5,0,0.000\n"), ("--slide-ns 10000", "2,5,15,5.000\n3,5,5,1.667\n"))
+
+  pulses = [1, 21, 41, 61, 81].map(us => "A,{us}000 B,{us}004 C,{us}008")
+  with_tool(() => {
+    expect run_rows(
+      "--end-ns 100000 --slides 3 --print chance {step}",
+      "A,0,0,0,0 B,1,0,0,0 C,2,0,0,0",
+      pulses.join(" "),
+    ) == CommandResult { stdout: "{chance_header}{rows}" }
   })
 }
 

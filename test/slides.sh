@@ -33,7 +33,7 @@ BEGIN {
     live = event * 39001
     printf "3,%.0f,0,10,10\n", time_of(live) > "expected"
     for (s = event % 500 * 10; s < event % 500 * 10 + 10; s++)
-      printf "s%04d,%.0f\n", s, time_of((live - 3 * s * 10000 + ring) % ring) > "planted"
+      printf "s%04d,%.0f\n", s, time_of((live - 3 * s * 9973 + ring) % ring) > "planted"
   }
 }'
 flashes --sensors strings --busy busy --end-ns 2000000000 --min-listening 5000 --reach-m 150 \
@@ -71,9 +71,9 @@ flashes --sensors sea --end-ns 10000000000 --reach-m 300 --min-listening 90 --sl
 # Noise made 425 of the 465 events, which is what the slides say that it should.
 cmp out - <<END
 min_sensors,events,slide_events,chance
-2,465,42434,424.340
-3,40,300,3.000
-4,40,5,0.050
+2,465,42117,421.170
+3,40,238,2.380
+4,40,3,0.030
 5,40,0,0.000
 6,1,0,0.000
 END
