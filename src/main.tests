@@ -414,6 +414,33 @@ test "README.md's busy row for a dead sensor has to allow for the cable delay" w
   })
 }
 
+test "a long delayed window ends on the nanosecond, and the reach on the millimeter"
+    with scenarios {
+  expected = """
+    sensor,time_ns,corrected_ns,fate,event
+    A,500,500,prompt,1
+    B,510,510,prompt,1
+    E,2000,2000,prompt,2
+    F,2010,2010,prompt,2
+    D,5000,5000,noise,
+    C,20000,20000,delayed,1
+    G,700000000,700000000,delayed,2
+    C,1000000510,1000000510,delayed,1
+    A,1000000511,1000000511,noise,
+    G,1000002010,1000002010,delayed,2
+    E,1000002011,1000002011,noise,
+
+    """
+  with_tool(() => {
+    expect run_rows(
+      "--end-ns 2000000000 --reach-m 100 --delayed-ns 1000000000 --print hits",
+      "A,0,0,0,0 B,10,0,0,0 C,110,0,0,0 D,110.001,0,0,0 E,300,0,0,0 F,310,0,0,0 G,410,0,0,0",
+      "A,500 B,510 E,2000 F,2010 D,5000 C,20000 G,700000000 C,1000000510 A,1000000511"
+        + " G,1000002010 E,1000002011",
+    ) == CommandResult { stdout: expected }
+  })
+}
+
 test "hits slide in corrected time, by their names' order and the step" with scenarios {
   (step, events) =
     each(("--slide-ns 10000", "1,5000,20,2,2\n"), ("", "1,4993,7,2,2\n1,29978,12,2,2\n"))

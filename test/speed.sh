@@ -68,6 +68,15 @@ for sensors in strings tanks; do
   done
 done
 
+# A second of noise follows a bright event, all of it inside the delayed window.
+awk 'BEGIN {
+  print "sensor,time_ns"
+  for (i = 0; i < 1000000; i++) printf "s%d,%d\n", i * 7919 % 5000, 30000 + i * 997
+}' > afterward
+flashes --sensors tanks --end-ns 2000000000 --min-sensors 50 --reach-m 100 \
+  --delayed-ns 1000000000 west afterward
+expect_line '1 +0 +21894 +2000 +400000 +800000'
+
 # A dead sensor with a placeholder for its position is far from the rest, but has no hit to link.
 { cat tanks; echo dead,0,0,-9999999,0; } > with_dead
 awk 'BEGIN {
