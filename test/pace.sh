@@ -1,0 +1,47 @@
+#!/bin/sh
+# Compares pairs of runs of the built program, $PROGRAM, that should take about as long as each
+# other. The times are processor time, so other work on the machine doesn't count.
+set -eu
+
+# Sets `ms` to the time that a run takes.
+measure() {
+  (ulimit -t 20; "$PROGRAM" --start-ns 0 --end-ns 2000000000000 "$@" > report && times > times) \
+    || { echo "failed, or took over 20 s: $*"; exit 1; }
+  ms=$(awk -F '[ms ]+' 'NR == 2 { print int(($1 + $3) * 60000 + ($2 + $4) * 1000) }' times)
+}
+
+# Adding the arguments $2 to the arguments $1 can't make a run much more than three times as long.
+expect_little_slower() {
+  measure $1
+  usual=$ms
+  measure $1 $2
+  [ "$ms" -le $((3 * usual + 300)) ] || { echo "$1 took $usual ms, but $ms with $2"; exit 1; }
+}
+
+# These print a file, given the body of an awk program that calls `sensor` or `hit`.
+sensors() {
+  awk 'function sensor(s, x, y, z) { printf "s%d,%d,%d,%d,0\n", s, x, y, z }
+    BEGIN { print "sensor,x_m,y_m,z_m,cable_delay_ns"; '"$1 }"
+}
+
+hits() {
+  awk 'function hit(s, time) { printf "s%d,%.0f\n", s, time }
+    BEGIN { print "sensor,time_ns"; '"$1 }"
+}
+
+sensors 'for (s = 0; s < 5000; s++)
+  sensor(s, int(s / 500) * 125, int(s / 50) % 10 * 125, s % 50 * 17)' > strings
+sensors 'for (s = 0; s < 5000; s++)
+  sensor(s, int(s / 500) * 12 + int(s / 2500) * 48, int(s / 50) % 10 * 5, s % 50)' > tanks
+
+# A long delayed window costs little, whatever the layout and the reach, and whether the sensors
+# are lit once or again and again.
+hits 'for (s = 0; s < 2000; s++) for (i = 0; i < 50; i++) hit(s, i * 110 + (s * 7 + i) % 5)' > once
+hits 'for (s = 0; s < 2000; s++) for (i = 0; i < 50; i++) hit(s, i * 2e7 + (s * 7 + i) % 5)' > often
+hits 'for (i = 0; i < 100000; i++) hit(i * 7919 % 5000, 30000 + i * 9973)' > noise
+for layout in tanks:30 tanks:70 tanks:100 tanks:110 strings:150 strings:300 strings:500; do
+  for lit in once often; do
+    expect_little_slower "--sensors ${layout%:*} --reach-m ${layout#*:} --min-sensors 50 $lit noise" \
+      '--delayed-ns 1000000000'
+  done
+done
