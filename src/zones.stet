@@ -1,7 +1,8 @@
 // Divides the detector into zones, so that a search can pass over the hits that are out of reach.
 part proofs/zones
 
-import ./light { Light, Position, square_millimeters, squared }
+import ./bounds { Bounds, box_is_no_farther }
+import ./light { Light, Position, squared }
 
 pub data Zones {
   of_sensor: List<Size>,   // Each sensor's zone, which is known by the index of its first sensor.
@@ -23,8 +24,7 @@ pub spec fn Zones.hide_nothing(self, positions: [Position], light: Light) -> Boo
 // Larger cubes let in more hits that are out of reach, and smaller ones make more zones to look in.
 data Cube { x: Int, y: Int, z: Int }
 
-// `low` and `high` are corners of the smallest box around its sensors.
-data Zone { first: Size, low: Position, high: Position }
+data Zone { first: Size, bounds: Bounds }
 
 fn cube_of(position: Position, light: Light) -> Cube {
   reach = light.reach else return Cube { x: 0, y: 0, z: 0 }
@@ -36,30 +36,16 @@ fn cube_of(position: Position, light: Light) -> Cube {
   }
 }
 
-fn lowest(a: Position, b: Position) -> Position {
-  Position { x: min(a.x, b.x), y: min(a.y, b.y), z: min(a.z, b.z) }
-}
-
-fn highest(a: Position, b: Position) -> Position {
-  Position { x: max(a.x, b.x), y: max(a.y, b.y), z: max(a.z, b.z) }
-}
-
-fn Zone.closest_to(self, position: Position) -> Position { highest(@low, lowest(position, @high)) }
-
 fn zones_by_cube(positions: [Position], light: Light) -> Map<Cube, Zone> {
   claim every position in positions {
-    result.get(cube_of(position, light)) is some(zone) and zone.holds(position)
+    result.get(cube_of(position, light)) is some(zone) and zone.bounds.holds(position)
   }
 
   var zones = Map<Cube, Zone>()
   for sensor, position in positions {
     cube = cube_of(position, light)
-    zone = zones.get(cube) else Zone { first: sensor, low: position, high: position }
-    zones[cube] = Zone {
-      ..zone,
-      low: lowest(zone.low, position),
-      high: highest(zone.high, position),
-    }
+    zone = zones.get(cube) else Zone { first: sensor, bounds: Bounds.at(position) }
+    zones[cube] = Zone { ..zone, bounds: zone.bounds.union(Bounds.at(position)) }
   }
 
   zones
@@ -68,7 +54,7 @@ fn zones_by_cube(positions: [Position], light: Light) -> Map<Cube, Zone> {
 fn zones_near(position: Position, zones: Map<Cube, Zone>, light: Light) -> List<Size> {
   claim every other, zone in zones {
     if are_close(other, cube_of(position, light))
-        and light.is_in_reach(zone.closest_to(position), position) {
+        and light.is_in_reach(zone.bounds.closest_to(position), position) {
       result.has(zone.first)
     }
   }
@@ -81,13 +67,13 @@ fn zones_near(position: Position, zones: Map<Cube, Zone>, light: Light) -> List<
         invariant every other, zone in zones {
           if are_close(other, cube)
               and (other.x, other.y, other.z) < (x, y, z)
-              and light.is_in_reach(zone.closest_to(position), position) {
+              and light.is_in_reach(zone.bounds.closest_to(position), position) {
             near.has(zone.first)
           }
         }
 
         zone = zones.get(Cube { x, y, z }) else continue
-        if light.reaches(zone.closest_to(position), position) { near.push(zone.first) }
+        if light.reaches(zone.bounds.closest_to(position), position) { near.push(zone.first) }
       }
     }
   }
@@ -103,12 +89,12 @@ pub fn Zones.new(positions: [Position], light: Light) -> Zones {
     every b in positions {
       if light.is_in_reach(a, b) {
         are_close(cube_of(a, light), cube_of(b, light))
-          and light.is_in_reach(zones[cube_of(a, light)].closest_to(b), b)
+          and light.is_in_reach(zones[cube_of(a, light)].bounds.closest_to(b), b)
       }
     }
   } by {
     cubes_in_reach_are_close(a, b, light)
-    box_is_no_farther(zones[cube_of(a, light)], a, b)
+    box_is_no_farther(zones[cube_of(a, light)].bounds, a, b)
   }
 
   Zones {
