@@ -10,6 +10,10 @@ pub spec fn Bounds.holds(self, position: Position) -> Bool {
     and @low.z <= position.z <= @high.z
 }
 
+pub spec fn Bounds.encloses(self, other: Bounds) -> Bool {
+  lowest(@low, other.low) == @low and highest(@high, other.high) == @high
+}
+
 fn lowest(a: Position, b: Position) -> Position {
   Position { x: min(a.x, b.x), y: min(a.y, b.y), z: min(a.z, b.z) }
 }
@@ -26,6 +30,15 @@ pub fn Bounds.union(self, other: Bounds) -> Bounds {
 
 pub fn Bounds.closest_to(self, position: Position) -> Position {
   highest(@low, lowest(position, @high))
+}
+
+// The position's coordinate, in millimeters, on the axis that the box is longest in.
+pub fn Bounds.along_longest_side(self, position: Position) -> Int {
+  width = @high.x.units - @low.x.units
+  depth = @high.y.units - @low.y.units
+  height = @high.z.units - @low.z.units
+  if width >= max(depth, height) { return position.x.units }
+  if depth >= height { position.y.units } else { position.z.units }
 }
 
 pub proof fn box_is_no_farther(bounds: Bounds, inside: Position, from: Position) {

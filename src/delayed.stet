@@ -4,6 +4,7 @@ part proofs/delayed
 import ./events { Event, Found, appearances }
 import ./hits { Hit }
 import ./light { Light, Position }
+import ./regions { Regions }
 import ./times { Window }
 import ./trails { Trails }
 import ./zones { Zones }
@@ -102,24 +103,28 @@ fn prompt_hits(events: [Event]) -> List<PromptHit> {
 }
 
 // Of the prompt hits on the trails, returns the place after the latest that's within reach of
-// `flash` and no more than `window` before it, or 0 if there's none.
-fn latest_source(
+// `flash` and no more than `window` before it, or 0 if there's none. Each hit that it passes over
+// costs a spare step, and it returns none if they run out.
+fn source_on_trails(
   flash: Hit,
   prompts: [PromptHit],
   trails: Trails,
   near: [Size],
+  edit spare_steps: Size,
   positions: [Position],
   light: Light,
   window: Window,
-) -> Size {
+) -> Size? {
   proved require prompts.sorted((a, b) => a.hit < b.hit), trails.zones.size <= prompts.size
   proved require every i in 0..trails.zones.size { prompts[i].hit.time < flash.time }
-  claim result <= trails.zones.size
-  claim result == 0 or is_delayed_from(flash, prompts[result - 1].hit, positions, light, window)
-  claim every i in result..trails.zones.size {
-    if near.has(trails.zones[i]) {
-      not is_delayed_from(flash, prompts[i].hit, positions, light, window)
-    }
+  claim if result is some(place) {
+    place <= trails.zones.size
+      and (place == 0 or is_delayed_from(flash, prompts[place - 1].hit, positions, light, window))
+      and every i in place..trails.zones.size {
+        if near.has(trails.zones[i]) {
+          not is_delayed_from(flash, prompts[i].hit, positions, light, window)
+        }
+      }
   }
 
   var latest: Size = 0
@@ -136,6 +141,7 @@ fn latest_source(
       if light.reaches(positions[prompts[unseen - 1].hit.sensor], positions[flash.sensor]) {
         latest = unseen
       } else {
+        spare_steps = try Size.of(spare_steps - 1)
         unseen = trails.previous[unseen - 1]
       }
     }
@@ -143,6 +149,43 @@ fn latest_source(
 
   latest
 }
+
+// Finds the same place among the `earlier` prompt hits, and never gives up. It makes the regions
+// when they're first needed, and adds the hits that they lack.
+fn source_in_regions(
+  flash: Hit,
+  earlier: [PromptHit],
+  edit cached: Regions?,
+  positions: [Position],
+  light: Light,
+  window: Window,
+) -> Size {
+  proved require earlier.sorted((a, b) => a.hit < b.hit), has_first_of(cached, earlier, positions)
+  proved require every prompt in earlier { prompt.hit.time < flash.time }
+  claim has_first_of(cached, earlier, positions)
+  claim result <= earlier.size
+  claim result == 0 or is_delayed_from(flash, earlier[result - 1].hit, positions, light, window)
+  claim every i in result..earlier.size {
+    not is_delayed_from(flash, earlier[i].hit, positions, light, window)
+  }
+
+  var regions = cached.take() else Regions(positions)
+  while regions.hit_count < earlier.size {
+    invariant has_first_of(regions, earlier, positions)
+
+    regions.add(earlier[regions.hit_count].hit.sensor)
+  }
+
+  latest = regions.latest_in_reach(positions[flash.sensor], light)
+  cached = regions
+  if latest > 0 and flash.time - earlier[latest - 1].hit.time <= window { latest } else { 0 }
+}
+
+// Walking the trails is quickest in most runs, but in a long window it can pass over a whole bright
+// event for every flash. So it's allowed about as long as the regions would take, to be made and
+// to be searched.
+const steps_per_sensor = 1000
+const steps_per_flash = 32
 
 // For each flash, returns the event of the latest prompt hit that's before it, by no more than
 // `window`, and within reach of it. Only prompt hits open a window, so steady noise can't keep an
@@ -162,9 +205,11 @@ fn events_before(
 
   zones = Zones(positions, light)
   var links = List<Size?>(), trails = Trails(positions.size), next = 0
+  var regions: Regions? = none, spare_steps: Size = steps_per_sensor * positions.size
   for at, flash in flashes {
     invariant links.size == at and next == trails.zones.size and next <= prompts.size
     invariant next == 0 or (at > 0 and prompts[next - 1].hit.time < flashes[at - 1].time)
+    invariant has_first_of(regions, prompts[..next], positions)
 
     while next < prompts.size and prompts[next].hit.time < flash.time {
       invariant every i in 0..next {
@@ -177,7 +222,17 @@ fn events_before(
     }
 
     near = zones.near[flash.sensor]
-    latest = latest_source(flash, prompts, trails, near, positions, light, window)
+    spare_steps += steps_per_flash
+    latest = source_on_trails(
+      flash,
+      prompts,
+      trails,
+      near,
+      edit spare_steps,
+      positions,
+      light,
+      window,
+    ) else source_in_regions(flash, prompts[..next], edit regions, positions, light, window)
     link: Size? = if latest > 0 { prompts[latest - 1].event } else { none }
     proof latest_is_the_link(link, latest, flash, prompts, positions, light, window)
     links.push(link)

@@ -1,6 +1,15 @@
 // Why the latest prompt hit that the search finds gives the right link.
 part of delayed
 
+// If the regions have been made, their hits are the first of these.
+spec fn has_first_of(cached: Regions?, prompts: [PromptHit], positions: [Position]) -> Bool {
+  if cached is some(regions) {
+    regions.positions == positions
+      and regions.heard.size <= prompts.size
+      and every i, sensor in regions.heard { sensor == prompts[i].hit.sensor }
+  }
+}
+
 // The link is right for any events that have just these prompt hits.
 spec fn is_link_among(
   link: Size?,
