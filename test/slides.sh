@@ -54,6 +54,20 @@ flashes --sensors strings --end-ns 2500000000 --echo-ns 0 --slides 10 --slide-ns
 expect_line 'prompt +200000'
 expect_line 'expected by chance +0.000'
 
+# A few scattered hits on very many sensors, which are on a grid of 20 m.
+awk 'BEGIN {
+  print "sensor,x_m,y_m,z_m,cable_delay_ns"
+  for (s = 0; s < 128000; s++)
+    printf "s%d,%d,%d,%d,0\n", s, int(s / 3200) * 20, int(s / 80) % 40 * 20, s % 80 * 20
+}' > grid
+awk 'BEGIN {
+  print "sensor,time_ns"
+  for (i = 0; i < 10000; i++) printf "s%d,%.0f\n", i * 7919 % 128000, i * 199999999
+}' > scattered
+flashes --sensors grid --end-ns 2000000000000 --slides 1000 --reach-m 150 scattered
+expect_line 'noise +10000'
+expect_line 'slides +1000'
+
 # README.md's sea run: ten seconds of noise on two strings, and 40 muons that each light 5 sensors.
 head -n 101 strings > sea
 awk 'function below(n) { seed = seed * 16807 % 2147483647; return seed % n }
