@@ -45,3 +45,18 @@ for layout in tanks:30 tanks:70 tanks:100 tanks:110 strings:150 strings:300 stri
       '--delayed-ns 1000000000'
   done
 done
+
+# Slides cost little more for a reach, or for sensors that have no hits, whatever is printed.
+for count in 1000 50000; do
+  sensors 'for (s = 0; s < '$count'; s++)
+    sensor(s, int(s / 1600) * 20, int(s / 40) % 40 * 20, s % 40 * 20)' > grid$count
+done
+sed 2,1001d grid50000 > unheard
+hits 'for (i = 0; i < 3000; i++) hit(i * 7919 % 1000, i * 199999999)' > scattered
+for print in report slides; do
+  slides="--slides 1000 --print $print scattered"
+  expect_little_slower "--sensors grid1000 $slides" '--sensors unheard'
+  for reach in 0 30 150 1000; do
+    expect_little_slower "--sensors grid50000 $slides" "--reach-m $reach"
+  done
+done
