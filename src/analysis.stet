@@ -13,6 +13,7 @@ import ./run_settings { Settings }
 import ./screening { is_live, screen, screened_as }
 import ./sliding { is_usable }
 import ./times { Time }
+import ./zones { Zones }
 
 // A hit that's in no event is in the first of the other lists that applies to it.
 pub data Analysis {
@@ -148,11 +149,12 @@ pub fn analyze(hits: [Hit], sensors: [Sensor], settings: Settings) -> Analysis u
 
   screened = screen(hits, sensors, settings)
   positions = sensors.map(sensor => sensor.position)
-  groups = group_hits(screened.usable, positions, settings.light)
+  zones = Zones(positions, settings.light)
+  groups = group_hits(screened.usable, zones, positions, settings.light)
   spec all_groups = groups
   selected = select_events(groups, settings.min_sensors, settings.triggers)
   proof events_are_accepted_groups(selected.events, all_groups, usable, places, settings)
-  found = link_delayed(selected, positions, settings.light, settings.delayed_window)
+  found = link_delayed(selected, zones, positions, settings.light, settings.delayed_window)
   prove every event in found.events { holds_together(event, usable, places, settings.light) } by {
     links_stay_inside(event, usable, places, settings.light)
   }

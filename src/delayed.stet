@@ -193,17 +193,18 @@ const steps_per_flash = 32
 fn events_before(
   flashes: [Hit],
   prompts: [PromptHit],
+  zones: Zones,
   positions: [Position],
   light: Light,
   window: Window,
 ) -> List<Size?> {
+  proved require zones.hide_nothing(positions, light)
   proved require flashes.sorted((a, b) => a < b), prompts.sorted((a, b) => a.hit < b.hit)
   claim result.size == flashes.size
   claim every i, link in result {
     is_link_among(link, flashes[i], prompts, positions, light, window)
   }
 
-  zones = Zones(positions, light)
   var links = List<Size?>(), trails = Trails(positions.size), next = 0
   var regions: Regions? = none, spare_steps: Size = steps_per_sensor * positions.size
   for at, flash in flashes {
@@ -243,7 +244,14 @@ fn events_before(
 
 // Moves each delayed hit from the noise to its event. An event whose first hit is delayed keeps its
 // own hits, and only records which event it follows.
-pub fn link_delayed(found: Found, positions: [Position], light: Light, window: Window) -> Found {
+pub fn link_delayed(
+  found: Found,
+  zones: Zones,
+  positions: [Position],
+  light: Light,
+  window: Window,
+) -> Found {
+  proved require zones.hide_nothing(positions, light)
   proved require every event in found.events { event.prompt.size > 0 and event.delayed.is_empty() }
   proved require every j in 0..found.events.size {
     every i in 0..j { found.events[i].prompt[0] < found.events[j].prompt[0] }
@@ -257,11 +265,11 @@ pub fn link_delayed(found: Found, positions: [Position], light: Light, window: W
   prompts = prompt_hits(found.events)
   spec sources = found.events.map(event => event.prompt)
   firsts = found.events.map(event => event.prompt[0])
-  follows = events_before(firsts, prompts, positions, light, window)
+  follows = events_before(firsts, prompts, zones, positions, light, window)
   var events = List.filled_by(firsts.size, i => Event { ..found.events[i], follows: follows[i] })
 
   strays = found.noise.sorted()
-  links = events_before(strays, prompts, positions, light, window)
+  links = events_before(strays, prompts, zones, positions, light, window)
   var noise = List<Hit>()
   for at, stray in strays {
     invariant every index, event in events {

@@ -4,6 +4,7 @@ import ./samples { hit, string, vacuum }
 fn linked(prompts: [List<Hit>], noise: List<Hit>, light: Light = vacuum) -> Found {
   link_delayed(
     Found { events: prompts.map(prompt => Event { prompt }), noise },
+    Zones(string, light),
     string,
     light,
     1000,

@@ -91,8 +91,8 @@ fn positions_heard(hits: [Hit], positions: [Position]) -> List<Position> {
 }
 
 // For each hit, returns the index of the first hit in its group.
-fn first_in_group(hits: [Hit], positions: [Position], light: Light) -> List<Size> {
-  proved require is_in_time_order(hits)
+fn first_in_group(hits: [Hit], zones: Zones, positions: [Position], light: Light) -> List<Size> {
+  proved require is_in_time_order(hits), zones.hide_nothing(positions, light)
   claim result.size == hits.size
   claim every i, first in result {
     first <= i
@@ -107,7 +107,6 @@ fn first_in_group(hits: [Hit], positions: [Position], light: Light) -> List<Size
   }
 
   gap_limit = light.gap_limit(positions_heard(hits, positions))
-  zones = Zones(positions, light)
   var sets = graph.UnionFind.new(), trails = Trails(positions.size)
   prove every hit in hits { are_chained(hit, hit, hits, positions, light) } by {
     chains.chained_to_itself(hit, hits, positions, light)
@@ -131,7 +130,9 @@ fn first_in_group(hits: [Hit], positions: [Position], light: Light) -> List<Size
     invariant are_bursts(burst_from, trails.zones, hits)  // This is what join_zone skips by.
     invariant every j in 0..at { has_links(sets, j, hits, positions, light) }
 
-    near = zones.near[hit.sensor]
+    // In a quiet run, most hits have nothing to look for in any zone.
+    is_alone = at == 0 or hit.time - hits[at - 1].time > gap_limit
+    near: [Size] = if is_alone { [] } else { zones.near[hit.sensor] }
     for done, zone in near {
       invariant are_runs(joined_from, trails.zones, sets)
       invariant are_all_chained(sets, hits, positions, light)
@@ -181,8 +182,13 @@ fn first_in_group(hits: [Hit], positions: [Position], light: Light) -> List<Size
 }
 
 // Each group is in time order, and the groups are in the order of their first hits.
-pub fn group_hits(hits: [Hit], positions: [Position], light: Light) -> List<List<Hit>> {
-  proved require hits.strictly_sorted((a, b) => a < b)
+pub fn group_hits(
+  hits: [Hit],
+  zones: Zones,
+  positions: [Position],
+  light: Light,
+) -> List<List<Hit>> {
+  proved require hits.strictly_sorted((a, b) => a < b), zones.hide_nothing(positions, light)
   claim every hit: Hit {
     result.sum(group => group.count_of(hit)) == hits.count_of(hit)
   }
@@ -196,7 +202,7 @@ pub fn group_hits(hits: [Hit], positions: [Position], light: Light) -> List<List
     every i in 0..j { result[i][0] < result[j][0] }
   }
 
-  firsts = first_in_group(hits, positions, light)
+  firsts = first_in_group(hits, zones, positions, light)
   proof firsts_match_chains(firsts, hits, positions, light)
 
   var groups = List<List<Hit>>(), group_of = List<Size>()

@@ -18,6 +18,7 @@ import ./times { Time }
 import ./triggers {
   adds_triggers, differ_only_in_triggers, events_stay, keeps_events, triggers_leave_screening,
 }
+import ./zones { Zones }
 
 pub type SlideCount = Int where 1 <= it <= 1000
 pub type Step = Int where 1 <= it <= 100_000_000_000_000_000
@@ -31,10 +32,12 @@ pub type Slides {
   step: Step,
   rings: Rings,
   positions: List<Position>,
+  zones: Zones,
   settings: Settings,
 }
   claim identical(@settings, @rings.settings)
   claim @positions == @rings.sensors.map(sensor => sensor.position)
+  claim @zones.hide_nothing(@positions, @settings.light)
 
 fn sliding_hits(analysis: Analysis) -> List<Hit> {
   claim every hit: Hit { result.count_of(hit) == analysis.times_kept(hit) }
@@ -86,11 +89,13 @@ pub fn Slides.new(
   fit = analysis.timeline.live.duration() / step / sensors.size
   if count > fit { fail TooManySlides { fit } }
 
+  positions = sensors.map(sensor => sensor.position)
   Slides {
     count,
     step,
     rings: Rings(sliding_hits(analysis), sensors, analysis.timeline.blind, settings),
-    positions: sensors.map(sensor => sensor.position),
+    zones: Zones(positions, settings.light),
+    positions,
     settings,
   }
 }
@@ -113,7 +118,7 @@ pub fn Slides.events(self, slide: Int) -> List<Event> uses nothing {
   claim every event in result { event.has_two_sensors() and event.delayed.is_empty() }
 
   moved = @hits(slide)
-  groups = group_hits(moved, @positions, @settings.light)
+  groups = group_hits(moved, @zones, @positions, @settings.light)
   spec all_groups = groups
   selected = select_events(groups, @settings.min_sensors, @settings.triggers)
   proof events_are_accepted_groups(selected.events, all_groups, moved, @positions, @settings)
