@@ -441,6 +441,27 @@ test "a long delayed window ends on the nanosecond, and the reach on the millime
   })
 }
 
+test "a hit on a far sensor joins all that's within light's travel time" with scenarios {
+  expected = """
+    sensor,time_ns,corrected_ns,fate,event
+    A,1000,1000,noise,
+    A,4968841,4968841,noise,
+    B,20000000,20000000,prompt,1
+    lamp,50000000,50000000,prompt,1
+    B,95031608,95031608,prompt,1
+    B,95032000,95032000,delayed,1
+    A,99000000,99000000,noise,
+
+    """
+  with_tool(() => {
+    expect run_rows(
+      "--end-ns 100000000 --print hits",
+      "A,0,0,0,0 B,0,0,100,0 lamp,0,0,-9999999,0",
+      "A,1000 lamp,50000000 A,4968841 B,20000000 B,95031608 B,95032000 A,99000000",
+    ) == CommandResult { stdout: expected }
+  })
+}
+
 test "hits slide in corrected time, by their names' order and the step" with scenarios {
   (step, events) =
     each(("--slide-ns 10000", "1,5000,20,2,2\n"), ("", "1,4993,7,2,2\n1,29978,12,2,2\n"))

@@ -85,3 +85,16 @@ awk 'BEGIN {
 }' > noise
 flashes --sensors with_dead --end-ns 400000000 noise
 expect_line 'noise +400000'
+
+# One hit on such a sensor links to all that's within 45 ms of it, and mustn't slow the rest.
+awk 'BEGIN {
+  print "sensor,x_m,y_m,z_m,cable_delay_ns\nlamp,0,0,-9999999,0"
+  for (s = 0; s < 100; s++) printf "s%d,0,0,%d,0\n", s, s
+}' > with_lamp
+awk 'BEGIN {
+  print "sensor,time_ns\nlamp,5"
+  for (i = 0; i < 1000000; i++) printf "s%d,%d\n", i % 100, i * 1000
+}' > lamp_hits
+flashes --sensors with_lamp --end-ns 4000000000 lamp_hits
+expect_line '1 +0 +45031000 +101 +45033 +10'
+expect_line 'prompt +45033'
