@@ -60,3 +60,26 @@ for print in report slides; do
     expect_little_slower "--sensors grid50000 $slides" "--reach-m $reach"
   done
 done
+
+# Hits on far sensors cost little, wherever those are and however often they fire. The near hits
+# are noise on a string, and then flashes that light all of it at once.
+sensors 'for (s = 0; s < 100; s++) sensor(s, 0, 0, s)
+  sensor(100, 0, 0, -9999999); sensor(101, 9999999, 9999999, 9999999); sensor(102, 730000, 0, 0)
+  for (k = 0; k < 17; k++) sensor(200 + k, 0, 100 * 2 ^ k, 0)
+  for (s = 1000; s < 1100; s++) sensor(s, s * 7919 % 1000 * 9999, s * 31 % 100 * 99999, 0)
+  for (s = 2000; s < 7000; s++) sensor(s, -5000000, s % 50, int(s / 50))' > spread
+hits 'for (i = 0; i < 200000; i++) hit(i % 100, i * 1000)
+  for (i = 0; i < 100000; i++) hit(i % 100, 3e8 + int(i / 100) * 10000)' > near
+hits 'hit(100, 1e8)' > one
+hits 'for (i = 0; i < 3; i++) hit(100 + i, 1e9 + i * 1e8)' > late
+hits 'for (i = 0; i < 50000; i++) hit(101, 2e8 + i * 110)' > burst
+hits 'for (i = 0; i < 50000; i++) hit(100 + i % 3, 1e7 + i * 110)' > mixed
+hits 'for (k = 0; k < 17; k++) hit(200 + k, 1e9 + k * 1e8)' > ever_farther
+hits 'for (s = 1000; s < 1100; s++) hit(s, s * 1e8)' > all_over
+hits 'for (i = 0; i < 20000; i++) hit(2000 + i % 5000, 2e8 + int(i / 5000) * 110)' > far_flash
+hits 'for (i = 0; i < 100000; i++) hit(2000 + i % 5000, 1e9 + i * 1000)' > far_noise
+for far in one late burst mixed ever_farther all_over far_flash 'far_noise one'; do
+  for option in '' '--reach-m 1000000' '--reach-m 100000000' '--slides 1'; do
+    expect_little_slower "--sensors spread $option near" "$far"
+  done
+done
