@@ -63,8 +63,11 @@ Three mistakes in the input can go unnoticed:
 
 With `--reach-m`, steps 4 and 6 never link sensors that are farther apart than that. **Set it for a
 large detector,** to about the distance that light survives, and raise `--min-sensors`. Otherwise
-the noise of thousands of sensors chains together into very long events, and one sensor that's very
-far from the rest can make a run slow.
+the noise of thousands of sensors chains together into very long events.
+
+**Without `--reach-m`, one hit on a far sensor joins everything within light's travel time into one
+event.** For a lamp with a placeholder position 10,000 km away, that's every hit for 45 ms on either
+side. Give such a sensor its real position, or set `--reach-m`.
 
 A run is held in memory. Ten million hits on 5,000 sensors take about 6 seconds and 1.4 GB.
 

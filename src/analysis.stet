@@ -149,7 +149,7 @@ pub fn analyze(hits: [Hit], sensors: [Sensor], settings: Settings) -> Analysis u
 
   screened = screen(hits, sensors, settings)
   positions = sensors.map(sensor => sensor.position)
-  zones = Zones(positions, settings.light)
+  zones = Zones(positions, screened.usable, settings.light)
   groups = group_hits(screened.usable, zones, positions, settings.light)
   spec all_groups = groups
   selected = select_events(groups, settings.min_sensors, settings.triggers)

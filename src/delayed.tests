@@ -4,7 +4,7 @@ import ./samples { hit, string, vacuum }
 fn linked(prompts: [List<Hit>], noise: List<Hit>, light: Light = vacuum) -> Found {
   link_delayed(
     Found { events: prompts.map(prompt => Event { prompt }), noise },
-    Zones(string, light),
+    Zones(string, noise, light),
     string,
     light,
     1000,
@@ -53,7 +53,7 @@ test "the regions find what the trails do" (sensors: List<u8>, reach: u8, window
   })
 
   light = Light { ..vacuum, reach: Distance.units(1000 * Int(reach)) }
-  zones = Zones(positions, light)
+  zones = Zones(positions, [], light)
   prompts = List.filled_by(sensors.size, i => PromptHit { hit: hit(sensors[i] % 27, i), event: 0 })
   var trails = Trails(positions.size), regions: Regions? = none, steps: Size = 1_000_000_000
   for at, prompt in prompts {

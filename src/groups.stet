@@ -3,6 +3,7 @@
 part proofs/groups
 
 import graph
+import ./bounds { Bounds }
 import ./chains { are_chained, are_linked, group_around }
 import ./hits { Hit, is_in_time_order }
 import ./light { Light, Position }
@@ -25,8 +26,9 @@ fn join_zone(
   edit sets: graph.UnionFind,
   at: Size,
   zone: Size,
+  bounds: Bounds,
   trails: Trails,
-  joined_from: [Size],
+  edit joined_from: [Size],
   burst_from: [Size],
   gap_limit: Int,
   hits: [Hit],
@@ -41,7 +43,14 @@ fn join_zone(
     if are_linked(hits[i], hits[at], positions, light) { hits[at].time - hits[i].time <= gap_limit }
   }
 
+  proved require every i in 0..at {
+    if trails.zones[i] == zone {
+      hits[i].sensor < positions.size and bounds.holds(positions[hits[i].sensor])
+    }
+  }
+
   claim only_merges(old sets, sets) and are_all_chained(sets, hits, positions, light)
+  claim are_runs(joined_from, trails.zones, sets)
   claim every i in 0..at {
     if trails.zones[i] == zone and are_linked(hits[i], hits[at], positions, light) {
       are_joined(sets, i, at)
@@ -49,10 +58,16 @@ fn join_zone(
   }
 
   hit = hits[at]
-  var unseen = trails.latest[zone]
+  var unseen = trails.latest[zone], run_end = unseen
   while unseen > 0 and hit.time - hits[unseen - 1].time <= gap_limit {
     invariant unseen <= at and (unseen == 0 or trails.zones[unseen - 1] == zone)
     invariant only_merges(old sets, sets) and are_all_chained(sets, hits, positions, light)
+    invariant are_runs(joined_from, trails.zones, sets)
+    invariant unseen <= run_end <= at and (run_end == 0 or trails.zones[run_end - 1] == zone)
+    invariant every i in unseen..run_end {
+      if trails.zones[i] == zone { are_joined(sets, i, at) }
+    }
+
     invariant every i in unseen..at {
       if trails.zones[i] == zone and are_linked(hits[i], hit, positions, light) {
         are_joined(sets, i, at)
@@ -60,10 +75,12 @@ fn join_zone(
     }
 
     other = unseen - 1
-    if are_connected(hits[other], hit, positions, light) {
+    var is_joined = sets.find(other) == sets.find(at)
+    if not is_joined and are_connected(hits[other], hit, positions, light) {
       spec before = sets
       _ = sets.union(other, at)
       proof union_keeps_chains(before, sets, other, at, hits, positions, light)
+      is_joined = true
     }
 
     prove every i in 0..other {
@@ -74,8 +91,15 @@ fn join_zone(
       shorter_gaps_link(hits[i], hits[other], hit, positions, light)
     }
 
-    is_joined = sets.find(other) == sets.find(at)
-    unseen = if is_joined { joined_from[other] } else { burst_from[other] }
+    if is_joined {
+      // A far hit can join thousands here. The next one mustn't have to walk through them again.
+      unseen = joined_from[other]
+      joined_from[run_end - 1] = unseen
+    } else {
+      if bounds.is_past(positions[hit.sensor], hit.time - hits[other].time, light) { return }
+      unseen = burst_from[other]
+      run_end = unseen
+    }
   }
 }
 
@@ -147,8 +171,9 @@ fn first_in_group(hits: [Hit], zones: Zones, positions: [Position], light: Light
         edit sets,
         at,
         zone,
+        zones.bounds[zone],
         trails,
-        joined_from,
+        edit joined_from,
         burst_from,
         gap_limit,
         hits,

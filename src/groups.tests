@@ -1,11 +1,12 @@
+import random
 import ./samples { hit, string, vacuum }
 
 fn firsts(hits: [Hit], light: Light = vacuum) -> List<Size> {
-  first_in_group(hits, Zones(string, light), string, light)
+  first_in_group(hits, Zones(string, hits, light), string, light)
 }
 
 fn grouped(hits: [Hit], light: Light = vacuum) -> List<List<Hit>> {
-  group_hits(hits, Zones(string, light), string, light)
+  group_hits(hits, Zones(string, hits, light), string, light)
 }
 
 test "the allowed gap grows with the distance" {
@@ -39,3 +40,24 @@ test "groups that are out of each other's reach can overlap in time" {
 }
 
 test "no hits make no groups" { expect grouped([]).is_empty() }
+
+test "a second hit on a far sensor is linked past all that the first one joined" {
+  // Light takes a millisecond from there to sensor 0, and a little less to the others.
+  positions = string + [Position { x: 0, y: 0, z: 299_792.458 }]
+  near = List.filled_by(100, i => hit(i % 4, i * 20_000))
+  hits = near + [hit(4, 2_000_000), hit(4, 2_000_001), hit(0, 3_000_001), hit(0, 3_000_002)]
+  expect first_in_group(hits, Zones(positions, hits, vacuum), positions, vacuum)
+    == List.filled_by(104, i => if 51 <= i < 103 { 51 } else { i })
+}
+
+test "sites change no group" (positions: [Position; 6], light: Light, seed: u64) {
+  // The gaps are of every size, from nothing to longer than light needs to go anywhere.
+  var rng = random.new(seed), hits = List<Hit>(), time = 0
+  for _ in 0..200 {
+    time += rng.below(2.pow(rng.below(32)))
+    hits.push(hit(rng.below(1 + rng.below(6)), time))
+  }
+
+  expect first_in_group(hits, Zones(positions, hits, light), positions, light)
+    == first_in_group(hits, Zones(positions, [], light), positions, light)
+}

@@ -89,12 +89,13 @@ pub fn Slides.new(
   fit = analysis.timeline.live.duration() / step / sensors.size
   if count > fit { fail TooManySlides { fit } }
 
+  hits = sliding_hits(analysis)
   positions = sensors.map(sensor => sensor.position)
   Slides {
     count,
     step,
-    rings: Rings(sliding_hits(analysis), sensors, analysis.timeline.blind, settings),
-    zones: Zones(positions, settings.light),
+    rings: Rings(hits, sensors, analysis.timeline.blind, settings),
+    zones: Zones(positions, hits, settings.light),
     positions,
     settings,
   }

@@ -1,18 +1,27 @@
-// Divides the detector into zones, so that a search can pass over the hits that are out of reach.
+// Divides the detector into zones, so that a search can pass over the hits that are out of reach,
+// and needn't look back in one zone for as long as light takes from another.
 part proofs/zones
 
 import ./bounds { Bounds, box_is_no_farther }
+import ./hits { Hit }
 import ./light { Light, Position, squared }
+import ./sites { site_of_each }
 
 pub data Zones {
   of_sensor: List<Size>,   // Each sensor's zone, which is known by the index of its first sensor.
+  bounds: List<Bounds>,    // For each zone, the box around its sensors.
   near: List<List<Size>>,  // For each sensor, the zones that may have a sensor in reach of it.
 }
 
-// Whoever looks in the zones near a sensor will find every sensor that's in reach of it.
+// Whoever looks in the zones near a sensor will find every sensor that's in reach of it, each
+// inside its zone's box.
 pub spec fn Zones.hide_nothing(self, positions: [Position], light: Light) -> Bool {
   @of_sensor.size == positions.size
+    and @bounds.size == positions.size
     and @near.size == positions.size
+    and (every sensor, zone in @of_sensor {
+      zone < @bounds.size and @bounds[zone].holds(positions[sensor])
+    })
     and every a in 0..positions.size {
       every b in 0..positions.size {
         if light.is_in_reach(positions[a], positions[b]) { @near[b].has(@of_sensor[a]) }
@@ -20,11 +29,10 @@ pub spec fn Zones.hide_nothing(self, positions: [Position], light: Light) -> Boo
     }
 }
 
-// Space is cut into cubes just over half the reach wide, and a zone is the sensors in one cube.
-// Larger cubes let in more hits that are out of reach, and smaller ones make more zones to look in.
+// Space is cut into cubes just over half the reach wide, and a zone is one site's sensors in one
+// cube. Larger cubes let in more hits that are out of reach, and smaller ones make more zones to
+// look in.
 data Cube { x: Int, y: Int, z: Int }
-
-data Zone { first: Size, bounds: Bounds }
 
 fn cube_of(position: Position, light: Light) -> Cube {
   reach = light.reach else return Cube { x: 0, y: 0, z: 0 }
@@ -36,26 +44,15 @@ fn cube_of(position: Position, light: Light) -> Cube {
   }
 }
 
-fn zones_by_cube(positions: [Position], light: Light) -> Map<Cube, Zone> {
-  claim every position in positions {
-    result.get(cube_of(position, light)) is some(zone) and zone.bounds.holds(position)
-  }
-
-  var zones = Map<Cube, Zone>()
-  for sensor, position in positions {
-    cube = cube_of(position, light)
-    zone = zones.get(cube) else Zone { first: sensor, bounds: Bounds.at(position) }
-    zones[cube] = Zone { ..zone, bounds: zone.bounds.union(Bounds.at(position)) }
-  }
-
-  zones
-}
-
-fn zones_near(position: Position, zones: Map<Cube, Zone>, light: Light) -> List<Size> {
-  claim every other, zone in zones {
-    if are_close(other, cube_of(position, light))
-        and light.is_in_reach(zone.bounds.closest_to(position), position) {
-      result.has(zone.first)
+fn zones_near(
+  position: Position,
+  by_cube: Map<Cube, List<Size>>,
+  bounds: [Bounds],
+  light: Light,
+) -> List<Size> {
+  claim every other, zones in by_cube {
+    if are_close(other, cube_of(position, light)) {
+      has_all_in_reach(result, zones, position, bounds, light)
     }
   }
 
@@ -64,16 +61,20 @@ fn zones_near(position: Position, zones: Map<Cube, Zone>, light: Light) -> List<
   for x in cube.x - 2..cube.x + 3 {
     for y in cube.y - 2..cube.y + 3 {
       for z in cube.z - 2..cube.z + 3 {
-        invariant every other, zone in zones {
-          if are_close(other, cube)
-              and (other.x, other.y, other.z) < (x, y, z)
-              and light.is_in_reach(zone.bounds.closest_to(position), position) {
-            near.has(zone.first)
+        invariant every other, zones in by_cube {
+          if are_close(other, cube) and (other.x, other.y, other.z) < (x, y, z) {
+            has_all_in_reach(near, zones, position, bounds, light)
           }
         }
 
-        zone = zones.get(Cube { x, y, z }) else continue
-        if light.reaches(zone.bounds.closest_to(position), position) { near.push(zone.first) }
+        zones = by_cube.get(Cube { x, y, z }) else continue
+        spec before = near
+        for done, zone in zones {
+          invariant every each in before { near.has(each) }
+          invariant has_all_in_reach(near, zones[..done], position, bounds, light)
+
+          if light.reaches(bounds[zone].closest_to(position), position) { near.push(zone) }
+        }
       }
     }
   }
@@ -81,24 +82,41 @@ fn zones_near(position: Position, zones: Map<Cube, Zone>, light: Light) -> List<
   near
 }
 
-pub fn Zones.new(positions: [Position], light: Light) -> Zones {
+// The zones work for any hits, and are quickest for those that fall on the sensors as these do.
+pub fn Zones.new(positions: [Position], hits: [Hit], light: Light) -> Zones {
   claim result.hide_nothing(positions, light)
 
-  zones = zones_by_cube(positions, light)
-  prove every a in positions {
+  site_of = site_of_each(positions, hits)
+  var of_sensor = List<Size>(), bounds = positions.map(position => Bounds.at(position))
+  var by_cube = Map<Cube, List<Size>>()
+  for sensor, position in positions {
+    invariant of_sensor.size == sensor and bounds.size == positions.size
+    invariant every done, zone in of_sensor {
+      zone < bounds.size
+        and bounds[zone].holds(positions[done])
+        and by_cube.get(cube_of(positions[done], light)) is some(zones)
+        and zones.has(zone)
+    }
+
+    edit in_cube = by_cube.get_or_insert(cube_of(position, light), [])
+    zone: Size = in_cube.first_where(first => site_of[first] == site_of[sensor]) else sensor
+    in_cube.push_unique(zone)
+    of_sensor.push(zone)
+    bounds[zone] = bounds[zone].union(Bounds.at(position))
+  }
+
+  prove every sensor, a in positions {
     every b in positions {
       if light.is_in_reach(a, b) {
         are_close(cube_of(a, light), cube_of(b, light))
-          and light.is_in_reach(zones[cube_of(a, light)].bounds.closest_to(b), b)
+          and light.is_in_reach(bounds[of_sensor[sensor]].closest_to(b), b)
       }
     }
   } by {
     cubes_in_reach_are_close(a, b, light)
-    box_is_no_farther(zones[cube_of(a, light)].bounds, a, b)
+    box_is_no_farther(bounds[of_sensor[sensor]], a, b)
   }
 
-  Zones {
-    of_sensor: positions.map(position => zones[cube_of(position, light)].first),
-    near: positions.map(position => zones_near(position, zones, light)),
-  }
+  near = positions.map(position => zones_near(position, by_cube, bounds, light))
+  Zones { of_sensor, bounds, near }
 }

@@ -1,6 +1,21 @@
 // Why a sensor that's in reach is always in a zone that's near.
 part of zones
 
+// `near` has each of these zones whose box is in reach.
+spec fn has_all_in_reach(
+  near: [Size],
+  zones: [Size],
+  position: Position,
+  bounds: [Bounds],
+  light: Light,
+) -> Bool {
+  every zone in zones {
+    if zone < bounds.size and light.is_in_reach(bounds[zone].closest_to(position), position) {
+      near.has(zone)
+    }
+  }
+}
+
 spec fn are_close(a: Cube, b: Cube) -> Bool {
   -2 <= a.x - b.x <= 2 and -2 <= a.y - b.y <= 2 and -2 <= a.z - b.z <= 2
 }
