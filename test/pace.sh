@@ -10,12 +10,13 @@ measure() {
   ms=$(awk -F '[ms ]+' 'NR == 2 { print int(($1 + $3) * 60000 + ($2 + $4) * 1000) }' times)
 }
 
-# Adding the arguments $2 to the arguments $1 can't make a run much more than three times as long.
+# Adding the arguments $2 to the arguments $1 can't make a run much more than five times as long.
+# That's for the build that scripts get, which isn't optimized.
 expect_little_slower() {
   measure $1
   usual=$ms
   measure $1 $2
-  [ "$ms" -le $((3 * usual + 300)) ] || { echo "$1 took $usual ms, but $ms with $2"; exit 1; }
+  [ "$ms" -le $((5 * usual + 500)) ] || { echo "$1 took $usual ms, but $ms with $2"; exit 1; }
 }
 
 # These print a file, given the body of an awk program that calls `sensor` or `hit`.
