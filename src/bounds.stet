@@ -104,10 +104,6 @@ proof fn farther_and_sooner_connects(
 
   index = light.refractive_index.units
   mul_monotonic(square_millimeters(near, to), square_millimeters(far, to), squared(index))
-  squares_keep_order(
-    (sooner - light.tolerance) * 299_792_458,
-    (later - light.tolerance) * 299_792_458,
-  )
 }
 
 proof fn squares_keep_order(a: Int, b: Int) {

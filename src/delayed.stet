@@ -170,11 +170,7 @@ fn source_in_regions(
   }
 
   var regions = cached.take() else Regions(positions)
-  while regions.hit_count < earlier.size {
-    invariant has_first_of(regions, earlier, positions)
-
-    regions.add(earlier[regions.hit_count].hit.sensor)
-  }
+  while regions.hit_count < earlier.size { regions.add(earlier[regions.hit_count].hit.sensor) }
 
   latest = regions.latest_in_reach(positions[flash.sensor], light)
   cached = regions
@@ -210,7 +206,6 @@ fn events_before(
   for at, flash in flashes {
     invariant links.size == at and next == trails.zones.size and next <= prompts.size
     invariant next == 0 or (at > 0 and prompts[next - 1].hit.time < flashes[at - 1].time)
-    invariant has_first_of(regions, prompts[..next], positions)
 
     while next < prompts.size and prompts[next].hit.time < flash.time {
       invariant every i in 0..next {

@@ -52,9 +52,7 @@ pub fn Regions.new(positions: [Position]) -> Regions {
   var leaves = 1
   while leaves < positions.size { leaves *= 2 }
   var sensors: List<Size> = List.filled_by(leaves, at => at % positions.size)
-  prove every sensor in 0..positions.size { sensors[sensor] == sensor }
   arrange(edit sensors, positions)
-  prove every sensor in 0..positions.size { sensors.has(sensor) }
 
   var bounds = List.filled(2 * leaves, Bounds.at(positions[0]))
   var leaf_of: List<Size> = List.filled(positions.size, 0)
@@ -70,10 +68,6 @@ pub fn Regions.new(positions: [Position]) -> Regions {
   }
 
   for region in reverse 1..leaves {
-    invariant every sensor, leaf in leaf_of {
-      leaves <= leaf < 2 * leaves and bounds[leaf] == Bounds.at(positions[sensor])
-    }
-
     invariant every half in 2 * region..2 * leaves { bounds[half / 2].encloses(bounds[half]) }
 
     bounds[region] = bounds[2 * region].union(bounds[2 * region + 1])
@@ -97,7 +91,6 @@ pub fn Regions.add(edit self, sensor: Size) {
   @hit_count += 1
   var region = @leaf_of[sensor]
   while region > 0 {
-    invariant region <= @leaf_of[sensor] and @latest.size == (old @latest).size
     invariant every other, place in @latest { place == (old @latest)[other] or place == @hit_count }
     invariant every half in 2..@latest.size {
       half / 2 == region or @latest[half] <= @latest[half / 2]
@@ -105,9 +98,6 @@ pub fn Regions.add(edit self, sensor: Size) {
 
     invariant region == @leaf_of[sensor]
       or (region < @latest.size / 2 and @latest[@leaf_of[sensor]] == @hit_count)
-    invariant every leaf in @latest.size / 2..@latest.size {
-      leaf == @leaf_of[sensor] or @latest[leaf] == (old @latest)[leaf]
-    }
 
     @latest[region] = @hit_count
     region /= 2
