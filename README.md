@@ -69,7 +69,9 @@ the noise of thousands of sensors chains together into very long events.
 event.** For a lamp with a placeholder position 10,000 km away, that's every hit for 45 ms on either
 side. Give such a sensor its real position, or set `--reach-m`.
 
-A run is held in memory. Ten million hits on 5,000 sensors take about 6 seconds and 1.4 GB.
+A run is held in memory. Ten million hits on 5,000 sensors take about 6 seconds and 1.4 GB. A
+long `--delayed-ns` can take a few times as long. Without `--reach-m`, a run can still take minutes
+if it has more than eight clusters of sensors, very far apart, that take turns to have all the hits.
 
 ### Keeping dim events
 A high `--min-sensors` throws dim flashes away. `--trigger NAME`, which may be repeated, keeps those
@@ -178,5 +180,7 @@ files at random. Some runs are small and crowded. Others have up to 40 sensors o
 meters, with hits at the limit of light's travel time. Both are tried with and without triggers.
 A script runs the built program on 1.5 million hits, and another limits its time on bright events,
 over several layouts and reaches. A third checks slides on 5,000 sensors with 20,000 blind periods,
-and the sea run above. A slide's time beside the real run's, and its memory, were measured by hand.
+and the sea run above. A fourth checks that little time is added by a long delayed window, by hits on
+far sensors, or in slides by a reach or by sensors with no hits. A slide's time beside the real
+run's, and its memory, were measured by hand.
 Overflow and indexes are checked at run time.

@@ -1,6 +1,6 @@
 #!/bin/sh
-# Compares pairs of runs of the built program, $PROGRAM, that should take about as long as each
-# other. The times are processor time, so other work on the machine doesn't count.
+# Compares pairs of runs of the built program, $PROGRAM, where the second should take little longer
+# than the first. The times are processor time, so other work on the machine doesn't count.
 set -eu
 
 # Sets `ms` to the time that a run takes.
