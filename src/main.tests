@@ -2,18 +2,9 @@
 import random
 import server/scenarios { CommandResult, run_command, start_command, write_file }
 import ./model { World, expected_slides }
-
-const sensor_header = "sensor,x_m,y_m,z_m,cable_delay_ns\n"
-const usual = "--sensors sensors --busy busy --start-ns 0 --end-ns 100000"
-
-// The hits are 1000 ns apart as recorded, and 100 ns apart at the sensors.
-fn with_tool(scene: fn()) {
-  scenarios.run(main, autostart: false, () => {
-    write_file("sensors", "{sensor_header}B,0,0,30,1000\nA,0,0,0,100\n")
-    write_file("busy", "sensor,start_ns,end_ns\nB,51000,52000\n")
-    write_file("hits", "sensor,time_ns\nB,1600\nA,600\n")
-    scene()
-  })
+import ./scenes/helpers {
+  chance_header, event_header, in_a_row, run_rows, sensor_header, slide_header, too_many_slides,
+  usual, with_tool, with_usual_files,
 }
 
 test "the report has the events, the live time and a count of every kind of hit" with scenarios {
@@ -35,7 +26,7 @@ test "the report has the events, the live time and a count of every kind of hit"
       while_blind  0
 
     """
-  with_tool(() => {
+  with_usual_files(() => {
     expect run_command("{usual} hits") == CommandResult { stdout: expected }
 
     untidy = "\u{feff}charge, time_ns, sensor\r\n\r\n1.5, 1600, B\r\n0.7,600,\"A\""
@@ -45,7 +36,7 @@ test "the report has the events, the live time and a count of every kind of hit"
 }
 
 test "columns that are ignored may share a name" with scenarios {
-  with_tool(() => {
+  with_usual_files(() => {
     expected = run_command("{usual} hits")
     write_file(
       "sensors",
@@ -72,7 +63,7 @@ fn among_other_columns(take columns: List<List<Text>>, edit rng: random.Rng) -> 
 
 test "other columns, and the order of the columns, change nothing" (seed: u64) with scenarios {
   var rng = random.new(seed)
-  with_tool(() => {
+  with_usual_files(() => {
     expected = run_command("{usual} hits")
     hits = among_other_columns([["sensor", "B", "A"], ["time_ns", "1600", "600"]], edit rng)
     busy =
@@ -89,7 +80,7 @@ fn hits_on_a(count: Size, from: Int, step: Int) -> Text {
 }
 
 test "each kind of hit is counted on its own line of the report" with scenarios {
-  with_tool(() => {
+  with_usual_files(() => {
     write_file("busy", "sensor,start_ns,end_ns\nA,40000,50000\nB,61000,71000\n")
     write_file(
       "more",
@@ -118,7 +109,7 @@ test "each kind of hit is counted on its own line of the report" with scenarios 
 }
 
 test "each table is CSV" with scenarios {
-  with_tool(() => {
+  with_usual_files(() => {
     expect run_command("{usual} --print events hits").stdout
       == "event,start_ns,duration_ns,sensors,prompt_hits,delayed_hits,follows\n1,500,100,2,2,0,\n"
     expect run_command("{usual} --print hits hits").stdout
@@ -133,13 +124,11 @@ test "each table is CSV" with scenarios {
   })
 }
 
-// Runs with only the required options, and returns each hit's fate. A and B are in one place, and C
+// Runs with only the required options, and returns each hit's fate. A and B share a position, and C
 // is as far from them as light goes in a millisecond in a vacuum.
 fn default_fates(hits: Str) -> List<Text> {
-  write_file("sensors", "{sensor_header}A,0,0,0,0\nB,0,0,0,0\nC,0,0,299792.458,0\n")
-  write_file("hits", "sensor,time_ns\n{hits.replace(" ", "\n")}\n")
-  output = run_command("--sensors sensors --start-ns 0 --end-ns 2000000 --print hits hits").stdout
-  output.lines()[1..].map(line => "{line.split(',').get(3) else panic("a row has a fate")}")
+  run = run_rows("--end-ns 2000000 --print hits", "A,0,0,0,0 B,0,0,0,0 C,0,0,299792.458,0", hits)
+  run.stdout.lines()[1..].map(line => "{line.split(',').get(3) else panic("a row has a fate")}")
 }
 
 test "each default is the one that README.md gives, to the nanosecond" with scenarios {
@@ -163,9 +152,12 @@ test "each default is the one that README.md gives, to the nanosecond" with scen
 test "--min-listening defaults to --min-sensors" with scenarios {
   (min_sensors, blind) = each((2, "300,400,100"), (3, "200,400,200"), (4, "100,400,300"))
   with_tool(() => {
-    write_file("sensors", "{sensor_header}A,0,0,0,0\nB,0,0,0,0\nC,0,0,0,0\nD,0,0,0,0\n")
-    write_file("busy", "sensor,start_ns,end_ns\nA,100,400\nB,200,400\nC,300,400\n")
-    periods = run_command("{usual} --min-sensors {min_sensors} --print periods hits").stdout
+    periods = run_rows(
+      "--end-ns 100000 --min-sensors {min_sensors} --print periods",
+      "A,0,0,0,0 B,0,0,0,0 C,0,0,0,0 D,0,0,0,0",
+      "B,1600 A,600",
+      busy: "A,100,400 B,200,400 C,300,400",
+    ).stdout
     expect periods.lines().filter(line => line.ends_with("blind")) == ["{blind},blind"]
   })
 }
@@ -192,7 +184,7 @@ test "the example run prints what README.md shows" with scenarios {
 }
 
 test "giving a file twice doesn't change the events" with scenarios {
-  with_tool(() => {
+  with_usual_files(() => {
     expect run_command("{usual} --busy busy --print events hits hits")
       == run_command("{usual} --print events hits")
   })
@@ -222,7 +214,7 @@ fn expect_refused(file: Str, contents: Str, message: Str) {
 }
 
 test "a mistake in a file is reported with its line, and nothing is printed" with scenarios {
-  with_tool(() => {
+  with_usual_files(() => {
     expect run_command("{usual} gone")
       == CommandResult { exit_code: 1, stderr: "flashes: gone: no such file or folder\n" }
 
@@ -261,7 +253,7 @@ test "a mistake in a file is reported with its line, and nothing is printed" wit
 
 test "a mistake in a row of several lines is reported at the row's first line" with scenarios {
   (header, note) = ("sensor,time_ns,note\n", "\"one\ntwo\"\n")
-  with_tool(() => {
+  with_usual_files(() => {
     expect_refused("hits", "{header}A,5,{note}\nC,5,{note}", "hits:5: there's no sensor C")
     expect_refused("hits", "{header}A,x,{note}", "hits:2: time_ns: must be a whole number")
 
@@ -290,14 +282,14 @@ test "settings that make no sense are refused" with scenarios {
     ("--print slides", "--print slides needs --slides"),
   )
 
-  with_tool(() => {
+  with_usual_files(() => {
     expect run_command("{usual} {option} hits")
       == CommandResult { exit_code: 2, stderr: "flashes: {message} (see --help)\n" }
   })
 }
 
 test "lost output is an error" with scenarios {
-  with_tool(() => {
+  with_usual_files(() => {
     process = start_command("{usual} {each("", "--slides 2 --print slides ")}hits")
     process.close_output()
     expect process.wait_for_exit(1m) == 3
@@ -348,11 +340,6 @@ test "a wide detector's run matches the model, however it's split" (seed: u64) w
   expect_matches_model(world, edit rng)
 }
 
-fn too_many_slides(fit: Int) -> CommandResult {
-  message = "--slides * sensors * --slide-ns is more than the live time. Slides that fit: {fit}"
-  CommandResult { exit_code: 2, stderr: "flashes: {message} (see --help)\n" }
-}
-
 fn expect_slides_match_model(world: World, edit rng: random.Rng) {
   // The step goes up to the first that's too long.
   (slides, live) = (1 + rng.below(4), world.live_times().size)
@@ -389,17 +376,6 @@ test "a wide detector's slides match the model, however it's split" (seed: u64) 
   var rng = random.new(seed)
   world = World.wide(edit rng)
   expect_slides_match_model(world, edit rng)
-}
-
-const in_a_row = "A,0,0,0,0 B,10,0,0,0 C,20,0,0,0"
-const slide_header = "slide,start_ns,duration_ns,sensors,prompt_hits\n"
-
-// Each file's rows are given with spaces between them. The run starts at 0.
-fn run_rows(options: Str, sensors: Str, hits: Str, busy: Str = "") -> CommandResult {
-  write_file("sensors", "{sensor_header}{sensors.replace(" ", "\n")}\n")
-  write_file("hits", "sensor,time_ns\n{hits.replace(" ", "\n")}\n")
-  write_file("busy", "sensor,start_ns,end_ns\n{busy.replace(" ", "\n")}\n")
-  run_command("--sensors sensors --busy busy --start-ns 0 {options} hits")
 }
 
 test "README.md's busy row for a dead sensor has to allow for the cable delay" with scenarios {
@@ -537,8 +513,6 @@ test "the longest run takes the longest step" with scenarios {
   })
 }
 
-const chance_header = "min_sensors,events,slide_events,chance\n"
-
 test "the chance table has a row for each size of event, real or slid" with scenarios {
   with_tool(() => {
     expect run_rows(
@@ -633,7 +607,6 @@ test "each event has the chance for its number of sensors" with scenarios {
 const with_tagger = "{in_a_row} D,30,0,0,0 T,40,0,0,0"
 const with_lamp = "tagger,40,0,0,500 {in_a_row} D,30,0,0,0 lamp,0,10,0,200"
 const triggered = "--end-ns 100000 --min-sensors 3 --trigger T"
-const event_header = "event,start_ns,duration_ns,sensors,prompt_hits,delayed_hits,follows\n"
 
 test "a dim group is an event only if a trigger is in it" with scenarios {
   with_tool(() => {
