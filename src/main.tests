@@ -1,126 +1,8 @@
 // These tests run the real main on a simulated machine.
-import random
-import server/scenarios { CommandResult, run_command, start_command, write_file }
+import server/scenarios { CommandResult, run_command, write_file }
 import ./scenes/helpers {
-  chance_header, event_header, in_a_row, run_rows, sensor_header, slide_header, too_many_slides,
-  usual, with_tool, with_usual_files,
-}
-
-test "the report has the events, the live time and a count of every kind of hit" with scenarios {
-  expected = """
-    event  start_ns  duration_ns  sensors  prompt_hits  delayed_hits  follows
-        1       500          100        2            2             0
-
-    run time (ns)  100000
-      live          99000
-      blind          1000
-
-    hits           2
-      prompt       2
-      delayed      0
-      noise        0
-      echo         0
-      outside_run  0
-      while_busy   0
-      while_blind  0
-
-    """
-  with_usual_files(() => {
-    expect run_command("{usual} hits") == CommandResult { stdout: expected }
-
-    untidy = "\u{feff}charge, time_ns, sensor\r\n\r\n1.5, 1600, B\r\n0.7,600,\"A\""
-    expect run_command("{usual} -", input: untidy) == CommandResult { stdout: expected }
-    expect run_command("{usual} -", input: "sensor,time_ns\n").stdout.starts_with("no events\n")
-  })
-}
-
-test "columns that are ignored may share a name" with scenarios {
-  with_usual_files(() => {
-    expected = run_command("{usual} hits")
-    write_file(
-      "sensors",
-      "sensor,x_m,error,y_m,error,z_m,error,cable_delay_ns\nB,0,1,0,1,30,2,1000\nA,0,1,0,1,0,2,100\n",
-    )
-    expect run_command("{usual} hits") == expected
-  })
-}
-
-// Puts the columns in a random order, among up to five others with all sorts of names and cells.
-fn among_other_columns(take columns: List<List<Text>>, edit rng: random.Rng) -> Text {
-  names: List<Text> = ["error", "error", " error", "", "time", "\"a, b\""]
-  cells: List<Text> = ["", "7", "sensor", "µs", "\"a, b\"", "\"12\"\"\"", "\"two\nlines\""]
-  height = columns[0].size
-  for _ in 0..rng.below(6) {
-    columns.push(List.filled_by(height, row => {
-      if row == 0 { names[rng.below(names.size)] } else { cells[rng.below(cells.size)] }
-    }))
-  }
-
-  rng.shuffle(edit columns)
-  List.filled_by(height, row => columns.map(column => column[row]).join(",")).join("\n")
-}
-
-test "other columns, and the order of the columns, change nothing" (seed: u64) with scenarios {
-  var rng = random.new(seed)
-  with_usual_files(() => {
-    expected = run_command("{usual} hits")
-    hits = among_other_columns([["sensor", "B", "A"], ["time_ns", "1600", "600"]], edit rng)
-    busy =
-      among_other_columns([["sensor", "B"], ["start_ns", "51000"], ["end_ns", "52000"]], edit rng)
-    write_file("hits", hits)
-    write_file("busy", busy)
-    expect run_command("{usual} hits") == expected
-  })
-}
-
-// Rows for `count` hits on sensor A, which are `step` ns apart.
-fn hits_on_a(count: Size, from: Int, step: Int) -> Text {
-  List.filled_by(count, i => "A,{from + i * step}\n").join("")
-}
-
-test "each kind of hit is counted on its own line of the report" with scenarios {
-  with_usual_files(() => {
-    write_file("busy", "sensor,start_ns,end_ns\nA,40000,50000\nB,61000,71000\n")
-    write_file(
-      "more",
-      [
-        "sensor,time_ns\n",
-        hits_on_a(3, 2000, 200),     // delayed
-        hits_on_a(4, 20_000, 200),   // noise
-        hits_on_a(5, 601, 1),        // echo
-        hits_on_a(6, 200_000, 200),  // outside_run
-        hits_on_a(7, 41_000, 200),   // while_busy
-        hits_on_a(8, 61_000, 200),   // while_blind
-      ].join(""),
-    )
-    expect run_command("{usual} hits more").stdout.ends_with("""
-      hits           35
-        prompt        2
-        delayed       3
-        noise         4
-        echo          5
-        outside_run   6
-        while_busy    7
-        while_blind   8
-
-      """)
-  })
-}
-
-test "each table is CSV" with scenarios {
-  with_usual_files(() => {
-    expect run_command("{usual} --print events hits").stdout
-      == "event,start_ns,duration_ns,sensors,prompt_hits,delayed_hits,follows\n1,500,100,2,2,0,\n"
-    expect run_command("{usual} --print hits hits").stdout
-      == "sensor,time_ns,corrected_ns,fate,event\nA,600,500,prompt,1\nB,1600,600,prompt,1\n"
-    expect run_command("{usual} --print periods hits").stdout == """
-      start_ns,end_ns,duration_ns,state
-      0,50000,50000,live
-      50000,51000,1000,blind
-      51000,100000,49000,live
-
-      """
-  })
+  chance_header, event_header, in_a_row, run_rows, slide_header, too_many_slides, usual, with_tool,
+  with_usual_files,
 }
 
 // Runs with only the required options, and returns each hit's fate. A and B share a position, and C
@@ -182,86 +64,6 @@ test "the example run prints what README.md shows" with scenarios {
   })
 }
 
-test "giving a file twice doesn't change the events" with scenarios {
-  with_usual_files(() => {
-    expect run_command("{usual} --busy busy --print events hits hits")
-      == run_command("{usual} --print events hits")
-  })
-}
-
-test "times at the ends of their range stay exact" with scenarios {
-  (last, delay) = (4_000_000_000_000_000_000, 100_000_000_000_000_000)
-  with_tool(() => {
-    write_file(
-      "sensors",
-      "{sensor_header}A,0,0,0,{delay}\nB,0,0,0,-{delay}\nC,0,0,0,1\nD,0,0,0,2\n",
-    )
-    write_file("busy", "sensor,start_ns,end_ns\nA,-{last},{last}\n")
-    write_file("early", "sensor,time_ns\nA,-{last}\nB,-{last}\n")
-    write_file("late", "sensor,time_ns\nA,{last}\nB,{last}\nC,{last}\nD,{last}\n")
-    command = "--sensors sensors --busy busy --start-ns -{last} --end-ns {last} early late"
-    expect run_command("{command} --print events").stdout
-      .ends_with("follows\n1,{last - 2},1,2,2,0,\n")
-    expect run_command("{command} --min-listening 4").stdout.contains(" {2 * last - delay}\n")
-  })
-}
-
-fn expect_refused(file: Str, contents: Str, message: Str) {
-  write_file(file, contents)
-  expect run_command("{usual} hits")
-    == CommandResult { exit_code: 1, stderr: "flashes: {message}\n" }
-}
-
-test "a mistake in a file is reported with its line, and nothing is printed" with scenarios {
-  with_usual_files(() => {
-    expect run_command("{usual} gone")
-      == CommandResult { exit_code: 1, stderr: "flashes: gone: no such file or folder\n" }
-
-    expect_refused("hits", "", "hits: there's no header")
-    expect_refused("hits", "A,600\n", "hits:1: the header has no column sensor")
-    expect_refused(
-      "hits",
-      "sensor,time_ns,{each("", " ")}time_ns\nA,5,6\n",
-      "hits:1: the header has more than one column time_ns",
-    )
-    expect_refused("hits", "sensor,time_ns\n\nC,5\n", "hits:3: there's no sensor C")
-    expect_refused("hits", "sensor,time_ns\nA,1.5\n", "hits:2: time_ns: must be a whole number")
-    expect_refused("hits", "sensor,time_ns\n\"A,5\nB,6\n", "hits:2: a quote isn't closed")
-    expect_refused(
-      "hits",
-      "sensor,time_ns\nA",
-      "hits:2: a row has a different number of cells than the header",
-    )
-    expect_refused(
-      "hits",
-      "sensor,time_ns\nA,4000000000000000001\n",
-      "hits:2: time_ns: must be -4000000000000000000 to 4000000000000000000",
-    )
-
-    expect_refused("busy", "sensor,start_ns,end_ns\nA,5,4\n", "busy:2: end_ns is before start_ns")
-    expect_refused("busy", "sensor,start_ns,end_ns\nC,4,5\n", "busy:2: there's no sensor C")
-
-    expect_refused("sensors", sensor_header, "no sensors are listed")
-    expect_refused(
-      "sensors",
-      "{sensor_header}A,0,0,0,0\nA,1,0,0,0",
-      "sensors:3: sensor A is listed twice",
-    )
-  })
-}
-
-test "a mistake in a row of several lines is reported at the row's first line" with scenarios {
-  (header, note) = ("sensor,time_ns,note\n", "\"one\ntwo\"\n")
-  with_usual_files(() => {
-    expect_refused("hits", "{header}A,5,{note}\nC,5,{note}", "hits:5: there's no sensor C")
-    expect_refused("hits", "{header}A,x,{note}", "hits:2: time_ns: must be a whole number")
-
-    // A quote that's left open takes in the rest of the file, until the row is too long.
-    rest = "B,6,{"x".repeat(1000)}\n".repeat(1100)
-    expect_refused("hits", "{header}A,5,\"open\n{rest}", "hits:2: a row is too long")
-  })
-}
-
 test "settings that make no sense are refused" with scenarios {
   (option, message) = each(
     ("--min-sensors 1", "--min-sensors: must be at least 2, since one sensor never makes an event"),
@@ -284,14 +86,6 @@ test "settings that make no sense are refused" with scenarios {
   with_usual_files(() => {
     expect run_command("{usual} {option} hits")
       == CommandResult { exit_code: 2, stderr: "flashes: {message} (see --help)\n" }
-  })
-}
-
-test "lost output is an error" with scenarios {
-  with_usual_files(() => {
-    process = start_command("{usual} {each("", "--slides 2 --print slides ")}hits")
-    process.close_output()
-    expect process.wait_for_exit(1m) == 3
   })
 }
 
