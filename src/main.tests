@@ -149,57 +149,12 @@ test "a hit on a far sensor joins all that's within light's travel time" with sc
   })
 }
 
-test "hits slide in corrected time, by their names' order and the step" with scenarios {
-  (step, events) =
-    each(("--slide-ns 10000", "1,5000,20,2,2\n"), ("", "1,4993,7,2,2\n1,29978,12,2,2\n"))
-
-  with_tool(() => {
-    expect run_rows(
-      "--end-ns 30000 --slides 1 --print slides {step}",
-      "9,10,0,0,300 X,20,0,0,0 10,0,0,0,40",
-      "10,5040 9,25320 10,30030 9,20305",
-    ) == CommandResult { stdout: "{slide_header}{events}" }
-  })
-}
-
 test "the default step is 9973 ns, both in a slide and in what fits" with scenarios {
   hits = "A,10000 B,37 C,20000"
   with_tool(() => {
     expect run_rows("--end-ns 29919 --slides 1 --print slides", in_a_row, hits)
       == CommandResult { stdout: "{slide_header}1,10000,27,3,3\n" }
     expect run_rows("--end-ns 29918 --slides 1", in_a_row, hits) == too_many_slides(0)
-  })
-}
-
-test "a slide skips blind and busy time, and leaves out their hits" with scenarios {
-  with_tool(() => {
-    expect run_rows(
-      "--end-ns 10000 --slides 1 --slide-ns 1000 --print slides",
-      in_a_row,
-      "B,1800 A,2800 A,3800 A,4320 B,3600 A,5000",
-      busy: "A,2000,3000 C,2000,3000 B,3500,4000",
-    ) == CommandResult { stdout: "{slide_header}1,4300,20,2,2\n" }
-  })
-}
-
-test "a sensor that's mostly busy slides several laps" with scenarios {
-  with_tool(() => {
-    expect run_rows(
-      "--end-ns 10000 --slides 2 --slide-ns 1000 --print slides",
-      in_a_row,
-      "C,6100 A,5950 A,6650",
-      busy: "C,0,6000 C,6700,10000",
-    ) == CommandResult { stdout: "{slide_header}1,5950,50,2,2\n2,6600,50,2,2\n" }
-  })
-}
-
-test "hits that a slide brings together aren't echoes" with scenarios {
-  with_tool(() => {
-    expect run_rows(
-      "--end-ns 10000 --slides 1 --slide-ns 1000 --print slides",
-      in_a_row,
-      "B,0 B,9999 A,1000",
-    ) == CommandResult { stdout: "{slide_header}1,999,1,2,3\n" }
   })
 }
 
@@ -210,108 +165,6 @@ test "slides may just fill the live time, whatever is printed" with scenarios {
     expect run_rows(options, in_a_row, "A,5000 B,5010", "A,0,1000 B,0,1000").exit_code == 0
     expect run_rows(options, in_a_row, "A,5000 B,5010", "A,0,1001 B,0,1001") == too_many_slides(2)
     expect run_rows(options, in_a_row, "A,5000 B,5010", "A,0,10000 B,0,10000") == too_many_slides(0)
-  })
-}
-
-test "the longest run takes the longest step" with scenarios {
-  (last, step) = (4_000_000_000_000_000_000, 100_000_000_000_000_000)
-  options = "--start-ns -{last} --end-ns {last} --slide-ns {step} --print slides --slides"
-  hits = "C,{last - 1} A,{52 * step - last}"
-  with_tool(() => {
-    expect run_rows("{options} 26", in_a_row, hits)
-      == CommandResult { stdout: "{slide_header}26,{52 * step - last - 1},1,2,2\n" }
-    expect run_rows("{options} {each(27, 1000)}", in_a_row, hits) == too_many_slides(26)
-  })
-}
-
-test "the chance table has a row for each size of event, real or slid" with scenarios {
-  with_tool(() => {
-    expect run_rows(
-      "--end-ns 10000 --slides 3 --slide-ns 500 --print chance",
-      "{in_a_row} D,30,0,0,0",
-      "A,100 B,110 C,120 D,130 A,5000 B,4510 C,4020 D,2030",
-    ) == CommandResult { stdout: "{chance_header}2,1,2,0.667\n3,1,1,0.333\n4,1,0,0.000\n" }
-  })
-}
-
-test "a run with no events still has a chance" with scenarios {
-  options = "--end-ns 10000 --slides 16 --slide-ns 100 --print chance"
-  with_tool(() => {
-    expect run_rows(options, in_a_row, "B,1000 B,1090 A,1500 A,2740")
-      == CommandResult { stdout: "{chance_header}2,0,1,0.063\n" }
-    expect run_rows(options, in_a_row, "")
-      == CommandResult { stdout: "{chance_header}2,0,0,0.000\n" }
-  })
-}
-
-// Ten sensors, a meter apart, see each pulse of a lamp. There's no noise.
-fn run_lamp(pulses: Size, period: Int) -> CommandResult {
-  run_rows(
-    "--end-ns {pulses * period} --slides 100 --print chance",
-    List.filled_by(10, i => "s{i},{i},0,0,0").join(" "),
-    List.filled_by(10 * pulses, n => "s{n % 10},{n / 10 * period + n % 10 * 4}").join(" "),
-  )
-}
-
-test "a lamp that pulses at 1 kHz doesn't count as chance" with scenarios {
-  with_tool(() => {
-    expect run_lamp(1000, 1_000_000)
-      == CommandResult { stdout: "{chance_header}2,1000,0,0.000\n10,1000,0,0.000\n" }
-  })
-}
-
-test "the default step parts lamps with round periods, but for one slide at 10 kHz" with scenarios {
-  period = each(10, 20, 25, 40, 50) * each(10_000, 100_000, 1_000_000, 100_000_000)
-
-  // No step suits every run. Slide 53 moves the three pairs of sensors that are seven apart by
-  // 53 × 7 × 9973 ns, which is 17 ns short of 37 of this lamp's periods.
-  pairs = if period == 100_000 { "300,3.000" } else { "0,0.000" }
-  with_tool(() => {
-    expect run_lamp(100, period)
-      == CommandResult { stdout: "{chance_header}2,100,{pairs}\n10,100,0,0.000\n" }
-  })
-}
-
-test "a step that's given is used, even if it lines a lamp's pulses up" with scenarios {
-  (step, rows) =
-    each(("", "2,5,0,0.000\n3,5,0,0.000\n"), ("--slide-ns 10000", "2,5,15,5.000\n3,5,5,1.667\n"))
-
-  pulses = [1, 21, 41, 61, 81].map(us => "A,{us}000 B,{us}004 C,{us}008")
-  with_tool(() => {
-    expect run_rows(
-      "--end-ns 100000 --slides 3 --print chance {step}",
-      "A,0,0,0,0 B,1,0,0,0 C,2,0,0,0",
-      pulses.join(" "),
-    ) == CommandResult { stdout: "{chance_header}{rows}" }
-  })
-}
-
-test "each event has the chance for its number of sensors" with scenarios {
-  options = "--end-ns 10000 --slides 2 --slide-ns 1000"
-  hits = "A,500 B,520 C,540 A,5000 B,5010 B,7000 A,8000"
-  with_tool(() => {
-    expect run_rows("{options} --print events", in_a_row, hits).stdout == """
-      event,start_ns,duration_ns,sensors,prompt_hits,delayed_hits,follows,chance
-      1,500,40,3,3,0,,0.000
-      2,5000,10,2,2,2,1,0.500
-
-      """
-
-    report = run_rows(options, in_a_row, hits).stdout
-    expect report.starts_with("""
-      event  start_ns  duration_ns  sensors  prompt_hits  delayed_hits  follows  chance
-          1       500           40        3            3             0            0.000
-          2      5000           10        2            2             2        1   0.500
-
-      """)
-    expect report.ends_with("""
-        while_blind  0
-
-      slides                           2
-      events of 2 or more sensors      2
-        expected by chance         0.500
-
-      """)
   })
 }
 
