@@ -1,7 +1,7 @@
 // The input files that are accepted, and those that are refused.
 import random
 import server/scenarios { CommandResult, run_command, write_file }
-import ./helpers { sensor_header, usual, with_tool, with_usual_files }
+import ./helpers { run_rows, sensor_header, usual, with_tool, with_usual_files }
 
 // Puts the columns in a random order, among up to five others with all sorts of names and cells.
 fn among_other_columns(take columns: List<List<Text>>, edit rng: random.Rng) -> Text {
@@ -45,6 +45,31 @@ test "other columns, and the order of the columns, change nothing" (seed: u64) w
     write_file("hits", hits)
     write_file("busy", busy)
     expect run_command("{usual} hits") == expected
+  })
+}
+
+test "files may differ in their columns, and hold odd sensor names and Unix times" with scenarios {
+  expected = """
+    sensor,time_ns,corrected_ns,fate,event
+    "string 1, top",1800000000000000119,1799999999999999999,outside_run,
+    "string 1, top",1800000000000001121,1800000000000001001,prompt,1
+    10,1800000000000001041,1800000000000001041,prompt,1
+    9,1800000000000001048,1800000000000001041,prompt,1
+
+    """
+  with_tool(() => {
+    write_file("top", "{sensor_header}\"string 1, top\",0,0,0,120\n")
+    write_file("rest", "cable_delay_ns,z_m,y_m,x_m,sensor,note\n7,-10,0,0,9,new\n0,-20,0,0,10,\n")
+    hits = [
+      `time_ns,charge,sensor`,
+      `1800000000000001048,0.7,9`,
+      `1800000000000001121,1.5,"string 1, top"`,
+      `1800000000000001041,1.1,10`,
+      `1800000000000000119,0.4,"string 1, top"`,
+    ].join("\r\n")
+    command = "--sensors top --sensors rest --start-ns 1800000000000000000"
+      + " --end-ns 1800000000000100000 --print hits -"
+    expect run_command(command, input: hits) == CommandResult { stdout: expected }
   })
 }
 
@@ -107,6 +132,17 @@ test "a mistake in a file is reported with its line, and nothing is printed" wit
       "{sensor_header}A,0,0,0,0\nA,1,0,0,0",
       "sensors:3: sensor A is listed twice",
     )
+  })
+}
+
+test "a mistake in a later file keeps an earlier one's events from being printed" with scenarios {
+  with_tool(() => {
+    write_file("first", "sensor,time_ns\nA,500\nB,510\n")
+    expect run_rows(
+      "--end-ns 100000 --print events first",
+      "A,0,0,0,0 B,10,0,0,0",
+      "A,9000 ghost,9010",
+    ) == CommandResult { exit_code: 1, stderr: "flashes: hits:3: there's no sensor ghost\n" }
   })
 }
 
