@@ -178,9 +178,9 @@ These are only tested:
 The tests compare all six outputs with a slow, separate model, on random runs that are split into
 files at random. Some runs are small and crowded. Others have up to 40 sensors over hundreds of
 meters, with hits at the limit of light's travel time. Both are tried with and without triggers.
-A script runs the built program on 1.5 million hits, and another limits its time on bright events,
-over several layouts and reaches. A third checks slides on 5,000 sensors with 20,000 blind periods,
-and the sea run above. A fourth checks that little time is added by a long delayed window, by hits on
+test/large.sh runs the built program on 1.5 million hits, and test/time_limits.sh limits its time on bright events,
+over several layouts and reaches. test/slides.sh checks slides on 5,000 sensors with 20,000 blind periods,
+and the sea run above. test/time_ratios.sh checks that little time is added by a long delayed window, by hits on
 far sensors, or in slides by a reach or by sensors with no hits. A slide's time beside the real
 run's, and its memory, were measured by hand.
 Overflow and indexes are checked at run time.

@@ -1,15 +1,14 @@
 #!/bin/sh
 # Runs the built program, $PROGRAM, on 5,000 sensors and 1.5 million hits, with a known answer.
-set -eu
+. "$(dirname "$0")/common.sh"
 
-awk 'function delay(s) { return 7000 + s * 37 % 5000 }
+# Each sensor has its own cable delay.
+delay='function delay(s) { return 7000 + s * 37 % 5000 }'
+print_strings | awk -F, -v OFS=, "$delay"' NR > 1 { $5 = delay(NR - 2) } { print }' > sensors
+
+awk "$delay"'
 function hit(s, time) { printf "s%d,%.0f\n", s, time + delay(s) > "hits" }
 BEGIN {
-  print "sensor,x_m,y_m,z_m,cable_delay_ns" > "sensors"
-  for (s = 0; s < 5000; s++)
-    printf "s%d,%d,%d,%d,%d\n", s, int(s / 500) * 125, int(s / 50) % 10 * 125, s % 50 * 17,
-      delay(s) > "sensors"
-
   # The first second has a hit every microsecond. Light goes 150 m in less, so they are all noise.
   print "sensor,time_ns" > "hits"
   for (i = 0; i < 1000000; i++) hit(i * 7919 % 5000, i * 1000)
@@ -39,11 +38,7 @@ flashes() {
     --reach-m 150 --min-listening 5000 "$@"
 }
 
-expect_line() {
-  grep -Eq "^ *$1\$" whole || { echo "expected '$1' in:"; tail -n 16 whole; exit 1; }
-}
-
-flashes hits > whole
+flashes hits > out
 expect_line '1001 +1500000000 +10890 +5000 +500000 +0'
 expect_line 'prompt +510000'
 expect_line 'delayed +1000'
@@ -54,7 +49,7 @@ expect_line 'live +1998995001'
 
 awk 'NR == 1 { for (i = 0; i < 7; i++) print > ("part" i); next } { print > ("part" NR % 7) }' hits
 flashes part* > parts
-cmp whole parts
+cmp out parts
 
 # A long table is printed in pieces. It has to have every hit once, and agree with the report.
 flashes --print hits hits > fates
@@ -65,10 +60,10 @@ while read -r fate count; do expect_line "$fate +$count"; done < counts
 
 # With every sensor a trigger, two sensors are enough again. The million lone hits are still noise.
 flashes --min-sensors 5000 $(awk -F, 'NR > 1 { print "--trigger", $1 }' sensors) hits > triggered
-cmp whole triggered
+cmp out triggered
 
 # One trigger keeps the ten muons on its string, beside the bright event.
-flashes --min-sensors 11 --trigger s103 hits > whole
+flashes --min-sensors 11 --trigger s103 hits > out
 expect_line '1 +1000200000 +513 +10 +10 +1'
 expect_line 'prompt +500100'
 expect_line 'delayed +10'

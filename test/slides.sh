@@ -1,22 +1,11 @@
 #!/bin/sh
-# Time slides of large runs, by the built program, $PROGRAM. The limit is on processor time.
-set -eu
+# Checks the time slides of large runs, each within a limit on its time.
+. "$(dirname "$0")/common.sh"
 
-flashes() {
-  (ulimit -t 40; exec "$PROGRAM" --start-ns 0 "$@") > out \
-    || { echo "failed, or took over 40 s: $*"; exit 1; }
-}
+flashes() { run_within 40 --start-ns 0 "$@"; }
 
-expect_line() {
-  grep -Eq "^ *$1\$" out || { echo "expected '$1' in:"; tail -n 20 out; exit 1; }
-}
-
-# 100 strings of 50 sensors, whose names are in the order of their numbers.
-awk 'BEGIN {
-  print "sensor,x_m,y_m,z_m,cable_delay_ns"
-  for (s = 0; s < 5000; s++)
-    printf "s%04d,%d,%d,%d,0\n", s, int(s / 500) * 125, int(s / 50) % 10 * 125, s % 50 * 17
-}' > strings
+# These names are in the order of their numbers, which is the order that slides go by.
+print_strings s%04d > strings
 
 # The last microsecond of every 100 is blind, 20,000 times. The hits are placed so that the third
 # slide brings them together in tens, some of them round the end of the run.
@@ -46,24 +35,15 @@ flashes --sensors strings --busy busy --end-ns 2000000000 --min-listening 5000 -
 awk 'NR == 1 || NR % 500 == 2' expected | cmp - out
 
 # A slide takes a bright event apart, into bursts that each have nothing to link to.
-awk 'BEGIN {
-  print "sensor,time_ns"
-  for (s = 0; s < 5000; s += 250) for (i = 0; i < 10000; i++) printf "s%04d,%d\n", s, i
-}' > bursts
+print_hits 'for (s = 0; s < 5000; s += 250) for (i = 0; i < 10000; i++) hit(s, i)' s%04d > bursts
 flashes --sensors strings --end-ns 2500000000 --echo-ns 0 --slides 10 --slide-ns 50000 bursts
 expect_line 'prompt +200000'
 expect_line 'expected by chance +0.000'
 
 # A few scattered hits on very many sensors, which are on a grid of 20 m.
-awk 'BEGIN {
-  print "sensor,x_m,y_m,z_m,cable_delay_ns"
-  for (s = 0; s < 128000; s++)
-    printf "s%d,%d,%d,%d,0\n", s, int(s / 3200) * 20, int(s / 80) % 40 * 20, s % 80 * 20
-}' > grid
-awk 'BEGIN {
-  print "sensor,time_ns"
-  for (i = 0; i < 10000; i++) printf "s%d,%.0f\n", i * 7919 % 128000, i * 199999999
-}' > scattered
+print_sensors 'for (s = 0; s < 128000; s++)
+  sensor(s, int(s / 3200) * 20, int(s / 80) % 40 * 20, s % 80 * 20)' > grid
+print_hits 'for (i = 0; i < 10000; i++) hit(i * 7919 % 128000, i * 199999999)' > scattered
 flashes --sensors grid --end-ns 2000000000000 --slides 1000 --reach-m 150 scattered
 expect_line 'noise +10000'
 expect_line 'slides +1000'
