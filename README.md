@@ -101,8 +101,14 @@ slides' events. N × the number of sensors × S can't be more than the live time
 how many slides fit.
 
 ### Choosing `--min-sensors`
-Run with a low `--min-sensors`, and add `--slides 100 --print chance`. This is the table for the
-simulated sea run in test/slides.sh, which has 40 muons among ten seconds of noise:
+Run with a low `--min-sensors`, and add `--slides 100 --print chance`. To try that, example/sea.sh
+simulates a run in the sea, which has 40 muons among ten seconds of noise:
+
+    sh example/sea.sh tmp
+    tmp/flashes --sensors tmp/sea-sensors.csv --start-ns 0 --end-ns 10000000000 --reach-m 300 \
+      --min-listening 90 --slides 100 --print chance tmp/sea-hits.csv
+
+It prints this:
 
     min_sensors,events,slide_events,chance
     2,465,42117,421.170

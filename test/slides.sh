@@ -48,19 +48,10 @@ flashes --sensors grid --end-ns 2000000000000 --slides 1000 --reach-m 150 scatte
 expect_line 'noise +10000'
 expect_line 'slides +1000'
 
-# README.md's sea run: ten seconds of noise on two strings, and 40 muons that each light 5 sensors.
-head -n 101 strings > sea
-awk 'function below(n) { seed = seed * 16807 % 2147483647; return seed % n }
-BEGIN {
-  seed = 1
-  print "sensor,time_ns"
-  for (i = 0; i < 100000; i++)
-    printf "s%04d,%.0f\n", below(100), below(100000) * 100000 + below(100000)
-  for (muon = 0; muon < 40; muon++)
-    for (i = 0; i < 5; i++) printf "s%04d,%.0f\n", muon + i, muon * 200000000 + i * 57
-}' > sea_hits
-flashes --sensors sea --end-ns 10000000000 --reach-m 300 --min-listening 90 --slides 100 \
-  --print chance sea_hits
+# README.md's sea run, which has 40 muons among ten seconds of noise.
+sh "$(dirname "$0")/../example/sea.sh" .
+flashes --sensors sea-sensors.csv --end-ns 10000000000 --reach-m 300 --min-listening 90 \
+  --slides 100 --print chance sea-hits.csv
 
 # Noise made 425 of the 465 events, which is what the slides say that it should.
 cmp out - <<END
