@@ -41,12 +41,12 @@ pub spec fn Analysis.times_kept(self, hit: Hit) -> Int {
 }
 
 // This speaks only of direct links, so it would catch a mistake in what a chain is taken to be.
-spec fn holds_together(event: Event, usable: [Hit], places: [Position], light: Light) -> Bool {
+spec fn holds_together(event: Event, usable: [Hit], positions: [Position], light: Light) -> Bool {
   opaque
   every hit in event.prompt {
-    (any other in event.prompt { are_linked(hit, other, places, light) })
+    (any other in event.prompt { are_linked(hit, other, positions, light) })
       and every other in usable {
-        event.prompt.has(other) or not are_linked(hit, other, places, light)
+        event.prompt.has(other) or not are_linked(hit, other, positions, light)
       }
   }
 }
@@ -120,22 +120,22 @@ pub fn analyze(hits: [Hit], sensors: [Sensor], settings: Settings) -> Analysis u
   }
 
   // An event's prompt hits are all that light connects to any one of them, and no others.
-  spec places = sensors.map(sensor => sensor.position)
+  spec positions = sensors.map(sensor => sensor.position)
   claim every event in result.events {
     settings.accepts(event.prompt) and every hit in event.prompt {
-      event.prompt == group_around(hit, usable, places, settings.light)
+      event.prompt == group_around(hit, usable, positions, settings.light)
     }
   }
 
   // No event is missed.
   claim every hit in usable {
-    if settings.accepts(group_around(hit, usable, places, settings.light)) {
+    if settings.accepts(group_around(hit, usable, positions, settings.light)) {
       any event in result.events { event.prompt.has(hit) }
     }
   }
 
   // No event is cut in two, or has a prompt hit that's linked to none of its others.
-  claim every event in result.events { holds_together(event, usable, places, settings.light) }
+  claim every event in result.events { holds_together(event, usable, positions, settings.light) }
 
   // Events are in the order of their first hits.
   claim every j in 0..result.events.size {
@@ -144,19 +144,21 @@ pub fn analyze(hits: [Hit], sensors: [Sensor], settings: Settings) -> Analysis u
 
   // Each delayed flash goes to the event before it, and none is left in the noise.
   claim are_links_right(
-    result.events, result.noise, places, settings.light, settings.delayed_window,
+    result.events, result.noise, positions, settings.light, settings.delayed_window,
   )
 
   screened = screen(hits, sensors, settings)
-  positions = sensors.map(sensor => sensor.position)
-  zones = Zones(positions, screened.usable, settings.light)
-  groups = group_hits(screened.usable, zones, positions, settings.light)
+  sensor_positions = sensors.map(sensor => sensor.position)
+  zones = Zones(sensor_positions, screened.usable, settings.light)
+  groups = group_hits(screened.usable, zones, sensor_positions, settings.light)
   spec all_groups = groups
   selected = select_events(groups, settings.min_sensors, settings.triggers)
-  proof events_are_accepted_groups(selected.events, all_groups, usable, places, settings)
-  found = link_delayed(selected, zones, positions, settings.light, settings.delayed_window)
-  prove every event in found.events { holds_together(event, usable, places, settings.light) } by {
-    links_stay_inside(event, usable, places, settings.light)
+  proof events_are_accepted_groups(selected.events, all_groups, usable, positions, settings)
+  found = link_delayed(selected, zones, sensor_positions, settings.light, settings.delayed_window)
+  prove every event in found.events {
+    holds_together(event, usable, positions, settings.light)
+  } by {
+    links_stay_inside(event, usable, positions, settings.light)
   }
 
   Analysis {

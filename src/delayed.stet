@@ -102,7 +102,7 @@ fn prompt_hits(events: [Event]) -> List<PromptHit> {
   all
 }
 
-// Of the prompt hits on the trails, returns the place after the latest that's within reach of
+// Of the prompt hits on the trails, returns the mark after the latest that's within reach of
 // `flash` and no more than `window` before it, or 0 if there's none. Each hit that it passes over
 // costs a spare step, and it returns none if they run out.
 fn source_on_trails(
@@ -117,10 +117,10 @@ fn source_on_trails(
 ) -> Size? {
   proved require prompts.sorted((a, b) => a.hit < b.hit), trails.zones.size <= prompts.size
   proved require every i in 0..trails.zones.size { prompts[i].hit.time < flash.time }
-  claim if result is some(place) {
-    place <= trails.zones.size
-      and (place == 0 or is_delayed_from(flash, prompts[place - 1].hit, positions, light, window))
-      and every i in place..trails.zones.size {
+  claim if result is some(mark) {
+    mark <= trails.zones.size
+      and (mark == 0 or is_delayed_from(flash, prompts[mark - 1].hit, positions, light, window))
+      and every i in mark..trails.zones.size {
         if near.has(trails.zones[i]) {
           not is_delayed_from(flash, prompts[i].hit, positions, light, window)
         }
@@ -150,7 +150,7 @@ fn source_on_trails(
   latest
 }
 
-// Finds the same place among the `earlier` prompt hits, and never gives up. It makes the regions
+// Finds the same mark among the `earlier` prompt hits, and never gives up. It makes the regions
 // when they're first needed, and adds the hits that they lack.
 fn source_in_regions(
   flash: Hit,

@@ -2,15 +2,16 @@
 //
 // The sensors are halved again and again, into regions that each know their latest hit. Region 1
 // has every sensor, and region r's halves are 2r and 2r + 1. The upper half of the numbers are the
-// leaves, which have one sensor each. As on a trail, place n is just after the hit at n - 1.
+// leaves, which have one sensor each.
 part proofs/regions
 
 import ./bounds { Bounds, box_is_no_farther }
 import ./light { Light, Position }
+import ./trails { Mark }
 
 pub type Regions {
   bounds: List<Bounds>,  // For each region, the box around its sensors.
-  latest: List<Size>,    // For each region, the place after its last hit, or 0.
+  latest: List<Mark>,    // For each region, the mark after its last hit, or 0.
   leaf_of: List<Size>,   // For each sensor.
   pub readonly hit_count: Size,
   pub readonly positions: ProofOnly<List<Position>>,  // Each sensor's.
@@ -24,7 +25,7 @@ pub type Regions {
 
   claim every region in 2..@bounds.size { @bounds[region / 2].encloses(@bounds[region]) }
   claim every region in 2..@latest.size { @latest[region] <= @latest[region / 2] }
-  claim every place in @latest { place <= @hit_count }
+  claim every mark in @latest { mark <= @hit_count }
   claim every hit, sensor in @heard { sensor < @leaf_of.size and hit < @latest[@leaf_of[sensor]] }
   claim every leaf in @latest.size / 2..@latest.size {
     @latest[leaf] == 0 or @leaf_of[@heard[@latest[leaf] - 1]] == leaf
@@ -91,7 +92,7 @@ pub fn Regions.add(edit self, sensor: Size) {
   @hit_count += 1
   var region = @leaf_of[sensor]
   while region > 0 {
-    invariant every other, place in @latest { place == (old @latest)[other] or place == @hit_count }
+    invariant every other, mark in @latest { mark == (old @latest)[other] or mark == @hit_count }
     invariant every half in 2..@latest.size {
       half / 2 == region or @latest[half] <= @latest[half / 2]
     }
@@ -104,9 +105,9 @@ pub fn Regions.add(edit self, sensor: Size) {
   }
 }
 
-// Returns the place after this region's latest hit that's in reach, if that's later than `found`.
+// Returns the mark after this region's latest hit that's in reach, if that's later than `found`.
 // Otherwise, returns `found`.
-fn Regions.search(self, region: Size, found: Size, position: Position, light: Light) -> Size {
+fn Regions.search(self, region: Size, found: Mark, position: Position, light: Light) -> Mark {
   proved require 1 <= region < @latest.size
   claim result == found
     or (found < result <= @hit_count and @is_in_reach(result - 1, position, light))
@@ -136,8 +137,8 @@ pub spec fn Regions.is_in_reach(self, hit: Int, position: Position, light: Light
     and light.is_in_reach(@positions[@heard[hit]], position)
 }
 
-// Returns the place after the latest hit that's in reach, or 0 if there's none.
-pub fn Regions.latest_in_reach(self, position: Position, light: Light) -> Size {
+// Returns the mark after the latest hit that's in reach, or 0 if there's none.
+pub fn Regions.latest_in_reach(self, position: Position, light: Light) -> Mark {
   claim result == 0 or @is_in_reach(result - 1, position, light)
   claim every hit in result..@hit_count { not @is_in_reach(hit, position, light) }
 

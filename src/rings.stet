@@ -1,4 +1,5 @@
-// A sensor's usable time is when the detector is live and that sensor isn't busy. It forms a ring.
+// A sensor's usable time is when the detector is live and that sensor isn't busy. It forms a ring,
+// and a place is a point on that ring.
 //
 // Listing each sensor's usable spans would cost sensors × blind periods. So blind time is cut out
 // once for all of them, and each sensor then cuts only its own busy periods out of what's left.

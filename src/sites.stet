@@ -1,5 +1,5 @@
-// Tells the places that have many hits from what's far outside them, such as a sensor with a
-// placeholder for its position. This only affects speed. Any sites would give the same events.
+// Tells the clusters of sensors that have many hits from what's far outside them, such as a sensor
+// with a placeholder for its position. This only affects speed. Any sites give the same events.
 import ./hits { Hit }
 import ./light { Position }
 

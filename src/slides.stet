@@ -130,16 +130,16 @@ pub fn Slides.events(self, slide: Int) -> List<Event> uses nothing {
 pub spec fn are_events_of(
   events: [Event],
   hits: [Hit],
-  places: [Position],
+  positions: [Position],
   settings: Settings,
 ) -> Bool {
   (every event in events {
     settings.accepts(event.prompt) and every hit in event.prompt {
-      event.prompt == group_around(hit, hits, places, settings.light)
+      event.prompt == group_around(hit, hits, positions, settings.light)
     }
   })
     and (every hit in hits {
-      if settings.accepts(group_around(hit, hits, places, settings.light)) {
+      if settings.accepts(group_around(hit, hits, positions, settings.light)) {
         any event in events { event.prompt.has(hit) }
       }
     })

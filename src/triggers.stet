@@ -70,12 +70,12 @@ pub proof fn events_stay(
   before: [Event],
   after: [Event],
   hits: [Hit],
-  places: [Position],
+  positions: [Position],
   fewer: Settings,
   more: Settings,
 ) {
   require adds_triggers(fewer, more)
-  require are_events_of(before, hits, places, fewer), are_events_of(after, hits, places, more)
+  require are_events_of(before, hits, positions, fewer), are_events_of(after, hits, positions, more)
   claim keeps_events(before, after)
 
   prove every event in before {

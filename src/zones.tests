@@ -18,7 +18,7 @@ test "a zone is near only if the box around its sensors is in reach" {
   expect zones.near == [[0, 2], [0, 2, 3], [0, 2, 3], [0, 2, 3]]
 }
 
-test "a reach of nothing leaves only sensors that are in one place" {
+test "a reach of nothing leaves only sensors that share a position" {
   zones = Zones(string + [string[1]], [], Light { ..vacuum, reach: 0 })
   expect zones.of_sensor == [0, 1, 2, 3, 1]
   expect zones.near == [[0], [1], [2], [3], [1]]

@@ -5,7 +5,7 @@ pub proof fn events_are_accepted_groups(
   events: [Event],
   groups: [List<Hit>],
   usable: [Hit],
-  places: [Position],
+  positions: [Position],
   settings: Settings,
 ) {
   require every hit: Hit {
@@ -13,8 +13,9 @@ pub proof fn events_are_accepted_groups(
   }
 
   require every group in groups {
-    group.size > 0
-      and every hit in group { group == group_around(hit, usable, places, settings.light) }
+    group.size > 0 and every hit in group {
+      group == group_around(hit, usable, positions, settings.light)
+    }
   }
 
   require every j in 0..groups.size {
@@ -25,12 +26,12 @@ pub proof fn events_are_accepted_groups(
 
   claim every event in events {
     settings.accepts(event.prompt) and every hit in event.prompt {
-      event.prompt == group_around(hit, usable, places, settings.light)
+      event.prompt == group_around(hit, usable, positions, settings.light)
     }
   }
 
   claim every hit in usable {
-    if settings.accepts(group_around(hit, usable, places, settings.light)) {
+    if settings.accepts(group_around(hit, usable, positions, settings.light)) {
       any event in events { event.prompt.has(hit) }
     }
   }
@@ -45,26 +46,26 @@ pub proof fn events_are_accepted_groups(
   }
 }
 
-proof fn links_stay_inside(event: Event, usable: [Hit], places: [Position], light: Light) {
+proof fn links_stay_inside(event: Event, usable: [Hit], positions: [Position], light: Light) {
   require event.has_two_sensors()
-  require every hit in event.prompt { event.prompt == group_around(hit, usable, places, light) }
-  claim holds_together(event, usable, places, light)
+  require every hit in event.prompt { event.prompt == group_around(hit, usable, positions, light) }
+  claim holds_together(event, usable, positions, light)
 
   prove every hit in event.prompt {
     every other in usable {
-      if are_linked(hit, other, places, light) { event.prompt.has(other) }
+      if are_linked(hit, other, positions, light) { event.prompt.has(other) }
     }
   } by {
-    chains.a_link_is_a_chain(hit, other, usable, places, light)
+    chains.a_link_is_a_chain(hit, other, usable, positions, light)
   }
 
   prove every hit in event.prompt {
     every far in event.prompt {
       if far != hit {
-        any other in usable { are_linked(hit, other, places, light) }
+        any other in usable { are_linked(hit, other, positions, light) }
       }
     }
   } by {
-    chains.chains_start_with_a_link(hit, far, usable, places, light)
+    chains.chains_start_with_a_link(hit, far, usable, positions, light)
   }
 }

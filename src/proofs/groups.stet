@@ -13,7 +13,7 @@ spec fn only_merges(before: graph.UnionFind, after: graph.UnionFind) -> Bool {
   }
 }
 
-// `from` is a place on hit i's trail, and that trail's hits from there to i are in one set.
+// `from` is a mark on hit i's trail, and that trail's hits from there to i are in one set.
 spec fn is_run(from: Int, i: Int, zones: [Size], sets: graph.UnionFind) -> Bool {
   0 <= from <= i < zones.size
     and (from == 0 or zones[from - 1] == zones[i])
@@ -26,7 +26,7 @@ spec fn are_runs(joined_from: [Size], zones: [Size], sets: graph.UnionFind) -> B
   joined_from.size == zones.size and every i, from in joined_from { is_run(from, i, zones, sets) }
 }
 
-// Each is a place on its hit's trail, and that trail's hits from there on are on that hit's sensor.
+// Each is a mark on its hit's trail, and that trail's hits from there on are on that hit's sensor.
 spec fn are_bursts(burst_from: [Size], zones: [Size], hits: [Hit]) -> Bool {
   burst_from.size == zones.size and zones.size <= hits.size and every i, from in burst_from {
     from <= i and (from == 0 or zones[from - 1] == zones[i]) and every k in from..i {

@@ -27,7 +27,7 @@ proof fn usable_time_grows(
   }
 }
 
-// A hit can slide to only one place.
+// A hit can slide to only one time.
 proof fn slide_has_every_move(
   to: Hit,
   moved: [Hit],
