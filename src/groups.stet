@@ -3,11 +3,10 @@
 part proofs/groups
 
 import graph
-import ./bounds { Bounds }
 import ./chains { are_chained, are_linked, group_around }
 import ./hits { Hit, is_in_time_order }
 import ./light { Light, Position }
-import ./trails { Trails }
+import ./trails { Mark, Trails }
 import ./zones { Zones }
 
 fn are_connected(earlier: Hit, later: Hit, positions: [Position], light: Light) -> Bool {
@@ -21,89 +20,7 @@ fn are_connected(earlier: Hit, later: Hit, positions: [Position], light: Light) 
     )
 }
 
-// Joins hits[at] to each earlier hit in this zone that it's linked to.
-fn join_zone(
-  edit sets: graph.UnionFind,
-  at: Size,
-  zone: Size,
-  bounds: Bounds,
-  trails: Trails,
-  edit joined_from: [Size],
-  burst_from: [Size],
-  gap_limit: Int,
-  hits: [Hit],
-  positions: [Position],
-  light: Light,
-) {
-  proved require is_in_time_order(hits), at < hits.size, trails.zones.size == at
-  proved require are_runs(joined_from, trails.zones, sets),
-    are_all_chained(sets, hits, positions, light)
-  proved require are_bursts(burst_from, trails.zones, hits)
-  proved require every i in 0..at {
-    if are_linked(hits[i], hits[at], positions, light) { hits[at].time - hits[i].time <= gap_limit }
-  }
-
-  proved require every i in 0..at {
-    if trails.zones[i] == zone {
-      hits[i].sensor < positions.size and bounds.holds(positions[hits[i].sensor])
-    }
-  }
-
-  claim only_merges(old sets, sets) and are_all_chained(sets, hits, positions, light)
-  claim are_runs(joined_from, trails.zones, sets)
-  claim every i in 0..at {
-    if trails.zones[i] == zone and are_linked(hits[i], hits[at], positions, light) {
-      are_joined(sets, i, at)
-    }
-  }
-
-  hit = hits[at]
-  var unseen = trails.latest[zone], run_end = unseen
-  while unseen > 0 and hit.time - hits[unseen - 1].time <= gap_limit {
-    invariant unseen <= at and (unseen == 0 or trails.zones[unseen - 1] == zone)
-    invariant only_merges(old sets, sets) and are_all_chained(sets, hits, positions, light)
-    invariant are_runs(joined_from, trails.zones, sets)
-    invariant unseen <= run_end <= at and (run_end == 0 or trails.zones[run_end - 1] == zone)
-    invariant every i in unseen..run_end {
-      if trails.zones[i] == zone { are_joined(sets, i, at) }
-    }
-
-    invariant every i in unseen..at {
-      if trails.zones[i] == zone and are_linked(hits[i], hit, positions, light) {
-        are_joined(sets, i, at)
-      }
-    }
-
-    other = unseen - 1
-    var is_joined = sets.find(other) == sets.find(at)
-    if not is_joined and are_connected(hits[other], hit, positions, light) {
-      spec before = sets
-      _ = sets.union(other, at)
-      proof union_keeps_chains(before, sets, other, at, hits, positions, light)
-      is_joined = true
-    }
-
-    prove every i in 0..other {
-      if hits[i].sensor == hits[other].sensor and are_linked(hits[i], hit, positions, light) {
-        are_linked(hits[other], hit, positions, light)
-      }
-    } by {
-      shorter_gaps_link(hits[i], hits[other], hit, positions, light)
-    }
-
-    if is_joined {
-      // A far hit can join thousands here. The next one mustn't have to walk through them again.
-      unseen = joined_from[other]
-      joined_from[run_end - 1] = unseen
-    } else {
-      if bounds.is_past(positions[hit.sensor], hit.time - hits[other].time, light) { return }
-      unseen = burst_from[other]
-      run_end = unseen
-    }
-  }
-}
-
-// Leaves out the sensors that have no hits, so that one far away can't lengthen every search.
+// Leaves out the sensors that have no hits, so that one far away can't lengthen the gap limit.
 fn positions_heard(hits: [Hit], positions: [Position]) -> List<Position> {
   claim every hit in hits {
     hit.sensor < positions.size and result.has(positions[hit.sensor])
@@ -112,6 +29,160 @@ fn positions_heard(hits: [Hit], positions: [Position]) -> List<Position> {
   var sensors = Set<Size>()
   for hit in hits { _ = sensors.add(hit.sensor) }
   sensors.map(sensor => positions[sensor])
+}
+
+// One search for groups. It takes the hits in time order. Each looks back along the trails of the
+// zones near it, joins the hits that it's linked to, and is then added to its own zone's trail.
+//
+// Two things cut the looking back short, and neither would do alone:
+// - `gap_limit` is one number for all the hits. It costs one comparison and allows for the reach,
+//   so most hits of a quiet run look in no zone at all. But one hit on a far sensor makes it long.
+// - `Bounds.is_past` goes by just one zone's box, so a far hit doesn't affect the other zones. But
+//   it has to be worked out for each zone, and a box also holds the sensors that have no hits.
+type Grouping {
+  hits: [Hit],
+  zones: read Zones,
+  positions: [Position],
+  light: Light,
+  gap_limit: Int,  // No two of the hits are linked across a longer gap.
+
+  sets: graph.UnionFind,  // The groups so far, as sets of indexes in `hits`.
+  trails: Trails,         // The hits that have been added.
+
+  // These two give each added hit a stretch of its trail, from a mark up to that hit, which a later
+  // hit can pass over in one step.
+
+  // The stretch is all in one set, so a hit that joins its last has joined the rest. Without this,
+  // a bright event would take quadratic time.
+  joined_from: List<Mark>,
+
+  // The stretch is all on one sensor, so a hit that isn't linked to its last isn't linked to the
+  // rest. This matters in a time slide, which turns a bright event into a burst on each sensor.
+  burst_from: List<Mark>,
+}
+  claim is_in_time_order(@hits) and @zones.hide_nothing(@positions, @light)
+  claim is_gap_limit(@gap_limit, @hits, @positions, @light)
+  claim are_all_chained(@sets, @hits, @positions, @light)
+  claim @trails.zones.size <= @hits.size and every i, zone in @trails.zones {
+    @hits[i].sensor < @positions.size and zone == @zones.of_sensor[@hits[i].sensor]
+  }
+
+  claim are_joined_stretches(@joined_from, @trails.zones, @sets)
+  claim are_bursts(@burst_from, @trails.zones, @hits)
+
+fn Grouping.new(hits: [Hit], zones: Zones, positions: [Position], light: Light) -> Grouping {
+  proved require is_in_time_order(hits), zones.hide_nothing(positions, light)
+
+  prove every hit in hits { are_chained(hit, hit, hits, positions, light) } by {
+    chains.chained_to_itself(hit, hits, positions, light)
+  }
+
+  Grouping {
+    hits,
+    zones,
+    positions,
+    light,
+    gap_limit: light.gap_limit(positions_heard(hits, positions)),
+    sets: graph.UnionFind.new(),
+    trails: Trails(positions.size),
+    joined_from: [],
+    burst_from: [],
+  }
+}
+
+// Joins two hits if they're linked, and returns whether they're now in one set.
+fn Grouping.join_if_linked(edit self, earlier: Size, later: Size) -> Bool {
+  proved require earlier < later < @hits.size
+  claim only_merges(old @sets, @sets) and result == are_joined(@sets, earlier, later)
+  claim result or not are_linked(@hits[earlier], @hits[later], @positions, @light)
+
+  if @sets.find(earlier) == @sets.find(later) { return true }
+  if not are_connected(@hits[earlier], @hits[later], @positions, @light) { return false }
+
+  spec before = @sets
+  _ = @sets.union(earlier, later)
+  proof union_keeps_chains(before, @sets, earlier, later, @hits, @positions, @light)
+  true
+}
+
+// Joins the next hit, hits[at], to each earlier hit in this zone that it's linked to.
+fn Grouping.join_zone(edit self, at: Size, zone: Size) {
+  proved require at == @trails.zones.size, at < @hits.size
+  claim only_merges(old @sets, @sets) and @has_links_in_zone(at, zone, 0)
+
+  // The zone's hits before `unseen` are still to be looked at. Those from there to `joined_to` are
+  // in this hit's set.
+  hit = @hits[at]
+  var unseen: Mark = @trails.latest[zone], joined_to: Mark = unseen
+  while unseen > 0 and hit.time - @hits[unseen - 1].time <= @gap_limit {
+    invariant unseen <= joined_to <= at
+    invariant is_on_trail(unseen, zone, @trails.zones)
+      and is_on_trail(joined_to, zone, @trails.zones)
+    invariant only_merges(old @sets, @sets) and @has_links_in_zone(at, zone, unseen)
+    invariant every i in unseen..joined_to {
+      if @trails.zones[i] == zone { are_joined(@sets, i, at) }
+    }
+
+    other = unseen - 1
+    if @join_if_linked(other, at) {
+      // A far hit can join thousands here. The next one mustn't have to walk through them again.
+      unseen = @joined_from[other]
+      @joined_from[joined_to - 1] = unseen
+    } else {
+      gap = hit.time - @hits[other].time
+      if @zones.bounds[zone].is_past(@positions[hit.sensor], gap, @light) { return }
+
+      proof burst_has_no_link(other, at, @hits, @positions, @light)
+      unseen = @burst_from[other]
+      joined_to = unseen
+    }
+  }
+}
+
+// Joins the next hit, hits[at], to each earlier hit that it's linked to.
+fn Grouping.join_earlier(edit self, at: Size) {
+  proved require at == @trails.zones.size, at < @hits.size
+  claim only_merges(old @sets, @sets) and has_links(@sets, at, @hits, @positions, @light)
+
+  hit = @hits[at]
+  if at == 0 or hit.time - @hits[at - 1].time > @gap_limit { return }
+
+  near = @zones.near[hit.sensor]
+  for done, zone in near {
+    invariant only_merges(old @sets, @sets)
+    invariant every searched in near[..done] { @has_links_in_zone(at, searched, 0) }
+
+    @join_zone(at, zone)
+  }
+
+  prove every i in 0..at {
+    if are_linked(@hits[i], hit, @positions, @light) { near.has(@trails.zones[i]) }
+  }
+}
+
+// Adds the next hit, hits[at], to its zone's trail, and works out where its two stretches start.
+fn Grouping.add(edit self, at: Size) {
+  proved require at == @trails.zones.size, at < @hits.size
+  claim only_merges(old @sets, @sets) and @trails.zones.size == at + 1
+
+  sensor = @hits[at].sensor
+  @trails.add(@zones.of_sensor[sensor])
+  previous = @trails.previous[at]
+
+  // Its joined stretch takes in each one before it that's in the same set.
+  var joined: Mark = previous
+  while joined > 0 and @sets.find(joined - 1) == @sets.find(at) {
+    invariant every k: Int { @sets.smallest_in_set(k) == (old @sets).smallest_in_set(k) }
+    invariant is_joined_stretch(joined, at, @trails.zones, old @sets)
+
+    joined = @joined_from[joined - 1]
+  }
+
+  @joined_from.push(joined)
+
+  // It carries on the previous hit's burst, or else starts a new one.
+  is_same_sensor = previous > 0 and @hits[previous - 1].sensor == sensor
+  @burst_from.push(if is_same_sensor { @burst_from[previous - 1] } else { previous })
 }
 
 // For each hit, returns the index of the first hit in its group.
@@ -130,80 +201,16 @@ fn first_in_group(hits: [Hit], zones: Zones, positions: [Position], light: Light
     }
   }
 
-  gap_limit = light.gap_limit(positions_heard(hits, positions))
-  var sets = graph.UnionFind.new(), trails = Trails(positions.size)
-  prove every hit in hits { are_chained(hit, hit, hits, positions, light) } by {
-    chains.chained_to_itself(hit, hits, positions, light)
+  var grouping = Grouping(hits, zones, positions, light)
+  for at in 0..hits.size {
+    invariant grouping.trails.zones.size == at
+    invariant every j in 0..at { has_links(grouping.sets, j, hits, positions, light) }
+
+    grouping.join_earlier(at)
+    grouping.add(at)
   }
 
-  // All of hits[joined_from[i]..=i] that are in the last one's zone are in one group, so a hit that
-  // joins the last needn't be compared with the rest. Without this, a bright event would take
-  // quadratic time.
-  var joined_from = List<Size>()
-
-  // All of hits[burst_from[i]..=i] that are in the last one's zone are on one sensor, so a later
-  // hit that isn't linked to the last isn't linked to the rest. This matters in a time slide,
-  // which turns a bright event into a long burst on each sensor by itself.
-  var burst_from = List<Size>()
-  for at, hit in hits {
-    invariant trails.zones.size == at and every i in 0..at {
-      hits[i].sensor < positions.size and trails.zones[i] == zones.of_sensor[hits[i].sensor]
-    }
-
-    invariant are_runs(joined_from, trails.zones, sets)
-    invariant are_bursts(burst_from, trails.zones, hits)  // This is what join_zone skips by.
-    invariant every j in 0..at { has_links(sets, j, hits, positions, light) }
-
-    // In a quiet run, most hits have nothing to look for in any zone.
-    is_alone = at == 0 or hit.time - hits[at - 1].time > gap_limit
-    near: [Size] = if is_alone { [] } else { zones.near[hit.sensor] }
-    for done, zone in near {
-      invariant are_runs(joined_from, trails.zones, sets)
-      invariant are_all_chained(sets, hits, positions, light)
-      invariant every j in 0..at { has_links(sets, j, hits, positions, light) }
-      invariant every i in 0..at {
-        if near[..done].has(trails.zones[i]) and are_linked(hits[i], hit, positions, light) {
-          are_joined(sets, i, at)
-        }
-      }
-
-      join_zone(
-        edit sets,
-        at,
-        zone,
-        zones.bounds[zone],
-        trails,
-        edit joined_from,
-        burst_from,
-        gap_limit,
-        hits,
-        positions,
-        light,
-      )
-    }
-
-    prove every i in 0..at {
-      if are_linked(hits[i], hit, positions, light) { near.has(trails.zones[i]) }
-    }
-
-    prove has_links(sets, at, hits, positions, light)
-    trails.add(zones.of_sensor[hit.sensor])
-    spec merged = sets
-    var first = trails.previous[at]
-    while first > 0 and sets.find(first - 1) == sets.find(at) {
-      invariant every k: Int { sets.smallest_in_set(k) == merged.smallest_in_set(k) }
-      invariant is_run(first, at, trails.zones, merged)
-
-      first = joined_from[first - 1]
-    }
-
-    joined_from.push(first)
-    before = trails.previous[at]
-    is_burst = before > 0 and hits[before - 1].sensor == hit.sensor
-    burst_from.push(if is_burst { burst_from[before - 1] } else { before })
-  }
-
-  sets.labels(hits.size)
+  grouping.sets.labels(hits.size)
 }
 
 // Each group is in time order, and the groups are in the order of their first hits.

@@ -13,32 +13,53 @@ spec fn only_merges(before: graph.UnionFind, after: graph.UnionFind) -> Bool {
   }
 }
 
-// `from` is a mark on hit i's trail, and that trail's hits from there to i are in one set.
-spec fn is_run(from: Int, i: Int, zones: [Size], sets: graph.UnionFind) -> Bool {
-  0 <= from <= i < zones.size
-    and (from == 0 or zones[from - 1] == zones[i])
-    and every k in from..i {
-      if zones[k] == zones[i] { are_joined(sets, k, i) }
+spec fn is_gap_limit(limit: Int, hits: [Hit], positions: [Position], light: Light) -> Bool {
+  every j in 0..hits.size {
+    every i in 0..j {
+      if are_linked(hits[i], hits[j], positions, light) { hits[j].time - hits[i].time <= limit }
     }
+  }
 }
 
-spec fn are_runs(joined_from: [Size], zones: [Size], sets: graph.UnionFind) -> Bool {
-  joined_from.size == zones.size and every i, from in joined_from { is_run(from, i, zones, sets) }
+spec fn is_on_trail(mark: Int, zone: Int, zones: [Size]) -> Bool {
+  mark == 0 or (0 < mark <= zones.size and zones[mark - 1] == zone)
+}
+
+// `from` is a mark on hit i's trail, and that trail's hits from there to i are in one set.
+spec fn is_joined_stretch(from: Int, i: Int, zones: [Size], sets: graph.UnionFind) -> Bool {
+  0 <= from <= i < zones.size and is_on_trail(from, zones[i], zones) and every k in from..i {
+    if zones[k] == zones[i] { are_joined(sets, k, i) }
+  }
+}
+
+spec fn are_joined_stretches(joined_from: [Size], zones: [Size], sets: graph.UnionFind) -> Bool {
+  joined_from.size == zones.size
+    and every i, from in joined_from { is_joined_stretch(from, i, zones, sets) }
 }
 
 // Each is a mark on its hit's trail, and that trail's hits from there on are on that hit's sensor.
 spec fn are_bursts(burst_from: [Size], zones: [Size], hits: [Hit]) -> Bool {
   burst_from.size == zones.size and zones.size <= hits.size and every i, from in burst_from {
-    from <= i and (from == 0 or zones[from - 1] == zones[i]) and every k in from..i {
+    from <= i and is_on_trail(from, zones[i], zones) and every k in from..i {
       if zones[k] == zones[i] { hits[k].sensor == hits[i].sensor }
     }
   }
 }
 
+// A hit that isn't linked to hits[last] isn't linked to an earlier hit on that sensor, either.
+proof fn burst_has_no_link(last: Int, at: Int, hits: [Hit], positions: [Position], light: Light) {
+  require is_in_time_order(hits), 0 <= last < at < hits.size
+  require not are_linked(hits[last], hits[at], positions, light)
+  claim every i in 0..last {
+    if hits[i].sensor == hits[last].sensor { not are_linked(hits[i], hits[at], positions, light) }
+  } by {
+    shorter_gaps_link(hits[i], hits[last], hits[at], positions, light)
+  }
+}
+
 proof fn shorter_gaps_link(first: Hit, second: Hit, hit: Hit, positions: [Position], light: Light) {
   require first.sensor == second.sensor, first.time <= second.time <= hit.time
-  require are_linked(first, hit, positions, light)
-  claim are_linked(second, hit, positions, light)
+  claim if are_linked(first, hit, positions, light) { are_linked(second, hit, positions, light) }
 }
 
 // Each hit is chained to the first of its set.
@@ -66,6 +87,15 @@ spec fn has_links(
 ) -> Bool {
   at < hits.size and every i in 0..at {
     if are_linked(hits[i], hits[at], positions, light) { are_joined(sets, i, at) }
+  }
+}
+
+// The same, for just this zone's hits from the mark `from` on.
+spec fn Grouping.has_links_in_zone(self, at: Int, zone: Int, from: Mark) -> Bool {
+  at <= @trails.zones.size and at < @hits.size and every i in from..at {
+    if @trails.zones[i] == zone and are_linked(@hits[i], @hits[at], @positions, @light) {
+      are_joined(@sets, i, at)
+    }
   }
 }
 
