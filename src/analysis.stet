@@ -2,7 +2,8 @@
 part proofs/analysis
 
 import ./chains { are_linked, group_around }
-import ./delayed { are_links_right, link_delayed }
+import ./delay_rule { are_links_right }
+import ./delayed { link_delayed }
 import ./detector { Sensor }
 import ./events { Event, appearances, select_events }
 import ./groups { group_hits }
