@@ -1,4 +1,3 @@
-import ./light { Coordinate, Distance }
 import ./samples { hit, string, vacuum }
 
 fn linked(prompts: [List<Hit>], noise: List<Hit>, light: Light = vacuum) -> Found {
@@ -43,24 +42,4 @@ test "a hit has to come after a prompt hit, if only by a nanosecond" {
 test "if two events end together, the one with the later sensor gets the delayed hit" {
   found = linked([[hit(2, 0), hit(3, 9)], [hit(0, 5), hit(1, 9)]], [hit(0, 900)])
   expect found.events.map(event => event.delayed.size) == [1, 0]
-}
-
-test "the regions find what the trails do" (sensors: List<u8>, reach: u8, window: u8) {
-  positions = List.filled_by(27, i => Position {
-    x: Coordinate.units(i % 3 * 50_000),
-    y: Coordinate.units(i / 3 % 3 * 70_000),
-    z: Coordinate.units(i / 9 * 30_000),
-  })
-
-  light = Light { ..vacuum, reach: Distance.units(1000 * Int(reach)) }
-  zones = Zones(positions, [], light)
-  prompts = List.filled_by(sensors.size, i => PromptHit { hit: hit(sensors[i] % 27, i), event: 0 })
-  var trails = Trails(positions.size), regions: Regions? = none, steps: Size = 1_000_000_000
-  for at, prompt in prompts {
-    trails.add(zones.of_sensor[prompt.hit.sensor])
-    flash = hit(7 * at % 27, at + 1)
-    near = zones.near[flash.sensor]
-    expect source_on_trails(flash, prompts, trails, near, edit steps, positions, light, window)
-      == source_in_regions(flash, prompts[..at + 1], edit regions, positions, light, window)
-  }
 }

@@ -33,6 +33,7 @@ fn positions_heard(hits: [Hit], positions: [Position]) -> List<Position> {
 
 // One search for groups. It takes the hits in time order. Each looks back along the trails of the
 // zones near it, joins the hits that it's linked to, and is then added to its own zone's trail.
+// zones.stet explains zones and trails.
 //
 // Two things cut the looking back short, and neither would do alone:
 // - `gap_limit` is one number for all the hits. It costs one comparison and allows for the reach,

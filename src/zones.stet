@@ -1,5 +1,18 @@
 // Divides the detector into zones, so that a search can pass over the hits that are out of reach,
 // and needn't look back in one zone for as long as light takes from another.
+//
+// Two searches look back from a hit: groups.stet for the hits that it's linked to, and sources.stet
+// for the prompt hit that it's delayed from. These five things make them fast, and change no
+// answer:
+// - A *site* (sites.stet) is a busy cluster of sensors. An ordinary detector is all one site.
+// - A *zone* is the sensors of one site that are in one cube of space, or all of them if there's no
+//   reach. The zones are made once for the run, and once for all its slides.
+// - A *trail* (trails.stet) is one zone's hits, from the latest back. Each search lays its own
+//   trails as it goes, and a hit walks only those of the zones that are near it.
+// - A *region* (regions.stet) is a node in a tree of all the sensors, and knows its latest hit. The
+//   tree takes no notice of sites or zones. Only sources.stet uses it, when its walks get too long.
+// - *Bounds* (bounds.stet) are the box around a zone or a region. They show that all of its sensors
+//   are out of reach, or that light from any of them would have arrived sooner.
 part proofs/zones
 
 import ./bounds { Bounds, box_is_no_farther }
