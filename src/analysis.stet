@@ -5,6 +5,7 @@ import ./chains { are_linked, group_around }
 import ./delay_rule { are_links_right }
 import ./delayed { link_delayed }
 import ./detector { Sensor }
+import ./event_rule { are_events_of, events_are_accepted_groups }
 import ./events { Event, appearances, select_events }
 import ./groups { group_hits }
 import ./hits { Hit, is_echo_of, without_echoes }
@@ -120,28 +121,12 @@ pub fn analyze(hits: [Hit], sensors: [Sensor], settings: Settings) -> Analysis u
     appearances(hit, result.events) + result.noise.count_of(hit) == usable.count_of(hit)
   }
 
-  // An event's prompt hits are all that light connects to any one of them, and no others.
+  // The events are just the groups of usable hits that the settings accept, in order.
   spec positions = sensors.map(sensor => sensor.position)
-  claim every event in result.events {
-    settings.accepts(event.prompt) and every hit in event.prompt {
-      event.prompt == group_around(hit, usable, positions, settings.light)
-    }
-  }
-
-  // No event is missed.
-  claim every hit in usable {
-    if settings.accepts(group_around(hit, usable, positions, settings.light)) {
-      any event in result.events { event.prompt.has(hit) }
-    }
-  }
+  claim are_events_of(result.events, usable, positions, settings)
 
   // No event is cut in two, or has a prompt hit that's linked to none of its others.
   claim every event in result.events { holds_together(event, usable, positions, settings.light) }
-
-  // Events are in the order of their first hits.
-  claim every j in 0..result.events.size {
-    every i in 0..j { result.events[i].prompt[0] < result.events[j].prompt[0] }
-  }
 
   // Each delayed flash goes to the event before it, and none is left in the noise.
   claim are_links_right(

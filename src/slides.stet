@@ -2,9 +2,9 @@
 // apart, and the events that still form are chance.
 part proofs/slides
 
-import ./analysis { Analysis, analyze, events_are_accepted_groups }
-import ./chains { group_around }
+import ./analysis { Analysis, analyze }
 import ./detector { Sensor }
+import ./event_rule { are_events_of, events_are_accepted_groups }
 import ./events { Event, appearances, select_events }
 import ./groups { group_hits }
 import ./hits { Hit }
@@ -124,32 +124,6 @@ pub fn Slides.events(self, slide: Int) -> List<Event> uses nothing {
   selected = select_events(groups, @settings.min_sensors, @settings.triggers)
   proof events_are_accepted_groups(selected.events, all_groups, moved, @positions, @settings)
   take selected.events
-}
-
-// As in the real run, they're just the groups that make events, in the order of their first hits.
-pub spec fn are_events_of(
-  events: [Event],
-  hits: [Hit],
-  positions: [Position],
-  settings: Settings,
-) -> Bool {
-  (every event in events {
-    settings.accepts(event.prompt) and every hit in event.prompt {
-      event.prompt == group_around(hit, hits, positions, settings.light)
-    }
-  })
-    and (every hit in hits {
-      if settings.accepts(group_around(hit, hits, positions, settings.light)) {
-        any event in events { event.prompt.has(hit) }
-      }
-    })
-    and every j in 0..events.size {
-      every i in 0..j {
-        events[i].prompt.size > 0
-          and events[j].prompt.size > 0
-          and events[i].prompt[0] < events[j].prompt[0]
-      }
-    }
 }
 
 // Adding triggers never loses a slide's event, or changes its prompt hits.

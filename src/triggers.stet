@@ -1,12 +1,12 @@
 // What a run's triggers can't change. Each claim compares two runs that differ only in them.
 import ./analysis { analyze }
 import ./detector { Sensor }
+import ./event_rule { are_events_of }
 import ./events { Event }
 import ./hits { Hit }
 import ./light { Position }
 import ./run_settings { Settings }
 import ./screening { screened_as }
-import ./slides { are_events_of }
 import ./times { Time }
 
 pub spec fn differ_only_in_triggers(a: Settings, b: Settings) -> Bool {

@@ -1,50 +1,5 @@
-// How the stages' claims add up to the claims on the whole analysis.
+// Why an event that's one whole group holds together.
 part of analysis
-
-pub proof fn events_are_accepted_groups(
-  events: [Event],
-  groups: [List<Hit>],
-  usable: [Hit],
-  positions: [Position],
-  settings: Settings,
-) {
-  require every hit: Hit {
-    groups.sum(group => group.count_of(hit)) == usable.count_of(hit)
-  }
-
-  require every group in groups {
-    group.size > 0 and every hit in group {
-      group == group_around(hit, usable, positions, settings.light)
-    }
-  }
-
-  require every j in 0..groups.size {
-    every i in 0..j { groups[i][0] < groups[j][0] }
-  }
-
-  require events.map(event => event.prompt) == groups.filter(group => settings.accepts(group))
-
-  claim every event in events {
-    settings.accepts(event.prompt) and every hit in event.prompt {
-      event.prompt == group_around(hit, usable, positions, settings.light)
-    }
-  }
-
-  claim every hit in usable {
-    if settings.accepts(group_around(hit, usable, positions, settings.light)) {
-      any event in events { event.prompt.has(hit) }
-    }
-  }
-
-  claim every j in 0..events.size {
-    every i in 0..j { events[i].prompt[0] < events[j].prompt[0] }
-  }
-
-  prove every event in events { groups.has(event.prompt) }
-  prove every hit in usable {
-    any group in groups { group.has(hit) }
-  }
-}
 
 proof fn links_stay_inside(event: Event, usable: [Hit], positions: [Position], light: Light) {
   require event.has_two_sensors()
