@@ -12,8 +12,7 @@ import ./hits { Hit, is_echo_of, without_echoes }
 import ./light { Light, Position }
 import ./live_time { Timeline }
 import ./run_settings { Settings }
-import ./screening { is_live, screen, screened_as }
-import ./sliding { is_usable }
+import ./screening { is_blind_time, is_live, is_usable, screen, screened_as }
 import ./times { Time }
 import ./zones { Zones }
 
@@ -73,21 +72,9 @@ pub fn analyze(hits: [Hit], sensors: [Sensor], settings: Settings) -> Analysis u
     result.timeline.live.covers(time) == is_live(time, sensors, settings)
   }
 
-  claim every time: Time {
-    result.timeline.blind.covers(time)
-      == (settings.run.start <= time < settings.run.end and not is_live(time, sensors, settings))
-  }
+  claim is_blind_time(result.timeline.blind, sensors, settings)
 
-  // Events have only hits from live time, on sensors that were listening.
-  claim every hit: Hit {
-    if appearances(hit, result.events) > 0 {
-      is_live(hit.time, sensors, settings)
-        and sensors.get(hit.sensor) is some(sensor)
-        and not sensor.is_busy(hit.time)
-    }
-  }
-
-  // The hits that can slide are all different, and in their sensors' usable time.
+  // Events and noise have only hits from live time, on sensors that were listening, and none twice.
   claim every hit: Hit {
     if result.times_kept(hit) > 0 {
       result.times_kept(hit) == 1 and is_usable(hit.time, hit.sensor, sensors, settings)

@@ -9,9 +9,8 @@ import ./cuts { Cuts, closed_up, closing_keeps_order }
 import ./detector { Sensor }
 import ./hits { Hit, in_time_order }
 import ./run_settings { Settings }
-import ./sliding {
-  has_same_counts, is_blind_time, is_slide_of, is_usable, slides_to, usable_before,
-}
+import ./screening { is_blind_time, is_usable }
+import ./sliding { has_same_counts, is_slide_of, slides_to, usable_before }
 import ./spans { Span, SpanSet }
 import ./times { Time }
 

@@ -20,6 +20,19 @@ pub spec fn is_live(time: Time, sensors: [Sensor], settings: Settings) -> Bool {
     and sensors.size - sensors.count(sensor => sensor.is_busy(time)) >= settings.min_listening
 }
 
+// It's all of the run that isn't live.
+pub spec fn is_blind_time(blind: SpanSet, sensors: [Sensor], settings: Settings) -> Bool {
+  every time: Time {
+    blind.covers(time)
+      == (settings.run.start <= time < settings.run.end and not is_live(time, sensors, settings))
+  }
+}
+
+// It's in the run, the detector is live, and this sensor isn't busy.
+pub spec fn is_usable(time: Time, sensor: Size, sensors: [Sensor], settings: Settings) -> Bool {
+  is_live(time, sensors, settings) and sensor < sensors.size and not sensors[sensor].is_busy(time)
+}
+
 pub spec type Verdict = outside_run | while_busy | while_blind | usable
 
 // Whether a hit that isn't an echo is set aside, and why.
@@ -49,10 +62,7 @@ pub fn screen(hits: [Hit], sensors: [Sensor], settings: Settings) -> Screened {
     result.timeline.live.covers(time) == is_live(time, sensors, settings)
   }
 
-  claim every time: Time {
-    result.timeline.blind.covers(time)
-      == (settings.run.start <= time < settings.run.end and not is_live(time, sensors, settings))
-  }
+  claim is_blind_time(result.timeline.blind, sensors, settings)
 
   claim every hit: Hit {
     result.echoes.count_of(hit)
@@ -75,12 +85,7 @@ pub fn screen(hits: [Hit], sensors: [Sensor], settings: Settings) -> Screened {
 
   claim result.usable.strictly_sorted((a, b) => a < b)
   claim every hit: Hit { result.usable.count_of(hit) <= 1 }
-  claim every hit in result.usable {
-    is_live(hit.time, sensors, settings)
-      and hit.sensor < sensors.size
-      and not sensors[hit.sensor].is_busy(hit.time)
-  }
-
+  claim every hit in result.usable { is_usable(hit.time, hit.sensor, sensors, settings) }
   claim every hit in result.usable {
     every other in result.usable {
       hit == other or not is_echo_of(hit, other, settings.echo_window)

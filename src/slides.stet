@@ -11,9 +11,8 @@ import ./hits { Hit }
 import ./light { Position }
 import ./rings { Rings }
 import ./run_settings { Settings }
-import ./sliding {
-  has_same_counts, is_blind_time, is_slide_of, is_usable, slides_to, usable_before,
-}
+import ./screening { is_blind_time, is_usable }
+import ./sliding { has_same_counts, is_slide_of, slides_to, usable_before }
 import ./times { Time }
 import ./triggers {
   adds_triggers, differ_only_in_triggers, events_stay, keeps_events, triggers_leave_screening,

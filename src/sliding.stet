@@ -2,20 +2,8 @@
 import ./detector { Sensor }
 import ./hits { Hit }
 import ./run_settings { Settings }
-import ./screening { is_live }
-import ./spans { SpanSet }
+import ./screening { is_usable }
 import ./times { Time }
-
-pub spec fn is_blind_time(blind: SpanSet, sensors: [Sensor], settings: Settings) -> Bool {
-  every time: Time {
-    blind.covers(time) == (settings.run.has(time) and not is_live(time, sensors, settings))
-  }
-}
-
-// It's in the run, the detector is live, and this sensor isn't busy.
-pub spec fn is_usable(time: Time, sensor: Size, sensors: [Sensor], settings: Settings) -> Bool {
-  is_live(time, sensors, settings) and sensor < sensors.size and not sensors[sensor].is_busy(time)
-}
 
 // How many of this sensor's usable nanoseconds come before this time.
 pub spec fn usable_before(time: Time, sensor: Size, sensors: [Sensor], settings: Settings) -> Int {
