@@ -1,8 +1,6 @@
 // Time slides. Each sensor's hits are shifted by a different amount, so that real coincidences fall
 // apart, and the events that still form are chance.
-part proofs/slides
-
-import ./analysis { Analysis, analyze }
+import ./analysis { Analysis }
 import ./detector { Sensor }
 import ./event_rule { are_events_of, events_are_accepted_groups }
 import ./events { Event, appearances, select_events }
@@ -12,11 +10,7 @@ import ./light { Position }
 import ./rings { Rings }
 import ./run_settings { Settings }
 import ./screening { is_blind_time, is_usable }
-import ./sliding { has_same_counts, is_slide_of, slides_to, usable_before }
-import ./times { Time }
-import ./triggers {
-  adds_triggers, differ_only_in_triggers, events_stay, keeps_events, triggers_leave_screening,
-}
+import ./sliding { has_same_counts, is_slide_of }
 import ./zones { Zones }
 
 pub type SlideCount = Int where 1 <= it <= 1000
@@ -28,11 +22,11 @@ pub data TooManySlides { fit: Int }
 // What each slide is made from. They're made one at a time, since each is as large as the run.
 pub type Slides {
   pub readonly count: SlideCount,
-  step: Step,
-  rings: Rings,
-  positions: List<Position>,
+  pub readonly step: Step,
+  pub readonly rings: Rings,
+  pub readonly positions: List<Position>,
+  pub readonly settings: Settings,
   zones: Zones,
-  settings: Settings,
 }
   claim identical(@settings, @rings.settings)
   claim @positions == @rings.sensors.map(sensor => sensor.position)
@@ -101,7 +95,7 @@ pub fn Slides.new(
 }
 
 // Slides are numbered from 1.
-fn Slides.hits(self, slide: Int) -> List<Hit> {
+pub fn Slides.hits(self, slide: Int) -> List<Hit> {
   require 1 <= slide <= @count
   claim is_slide_of(result, @rings.hits, slide * @step, @rings.sensors, @settings)
 
@@ -123,32 +117,4 @@ pub fn Slides.events(self, slide: Int) -> List<Event> uses nothing {
   selected = select_events(groups, @settings.min_sensors, @settings.triggers)
   proof events_are_accepted_groups(selected.events, all_groups, moved, @positions, @settings)
   take selected.events
-}
-
-// Adding triggers never loses a slide's event, or changes its prompt hits.
-pub proof fn more_triggers_keep_slide_events(
-  hits: [Hit],
-  sensors: [Sensor],
-  fewer: Settings,
-  more: Settings,
-  count: SlideCount,
-  step: Step,
-  slide: Int,
-) {
-  require sensors.size > 0, hits.all(hit => hit.sensor < sensors.size), hits.sorted((x, y) => x < y)
-  require adds_triggers(fewer, more), 1 <= slide <= count
-  claim if Slides(count, step, analyze(hits, sensors, fewer), sensors, fewer) returns a {
-    if Slides(count, step, analyze(hits, sensors, more), sensors, more) returns b {
-      if a.events(slide) returns before {
-        if b.events(slide) returns after { keeps_events(before, after) }
-      }
-    }
-  }
-
-  triggers_leave_screening(hits, sensors, fewer, more)
-  if Slides(count, step, analyze(hits, sensors, fewer), sensors, fewer) returns a {
-    if Slides(count, step, analyze(hits, sensors, more), sensors, more) returns b {
-      slide_events_stay(a, b, slide)
-    }
-  }
 }

@@ -1,25 +1,30 @@
 // What a run's triggers can't change. Each claim compares two runs that differ only in them.
+part proofs/triggers
+
 import ./analysis { analyze }
 import ./detector { Sensor }
 import ./event_rule { are_events_of }
 import ./events { Event }
 import ./hits { Hit }
 import ./light { Position }
+import ./rings { Rings }
 import ./run_settings { Settings }
-import ./screening { screened_as }
+import ./screening { is_usable, screened_as }
+import ./slides { SlideCount, Slides, Step }
+import ./sliding { is_slide_of, slides_to, usable_before }
 import ./times { Time }
 
-pub spec fn differ_only_in_triggers(a: Settings, b: Settings) -> Bool {
+spec fn differ_only_in_triggers(a: Settings, b: Settings) -> Bool {
   identical(b, Settings { ..a, triggers: b.triggers })
 }
 
-pub spec fn adds_triggers(fewer: Settings, more: Settings) -> Bool {
+spec fn adds_triggers(fewer: Settings, more: Settings) -> Bool {
   differ_only_in_triggers(fewer, more)
     and every sensor in fewer.triggers { more.triggers.has(sensor) }
 }
 
 // Each event is still there, with just the same prompt hits.
-pub spec fn keeps_events(before: [Event], after: [Event]) -> Bool {
+spec fn keeps_events(before: [Event], after: [Event]) -> Bool {
   every event in before {
     any kept in after { kept.prompt == event.prompt }
   }
@@ -66,21 +71,30 @@ pub proof fn more_triggers_keep_events(
   )
 }
 
-pub proof fn events_stay(
-  before: [Event],
-  after: [Event],
+// Adding triggers never loses a slide's event, or changes its prompt hits.
+pub proof fn more_triggers_keep_slide_events(
   hits: [Hit],
-  positions: [Position],
+  sensors: [Sensor],
   fewer: Settings,
   more: Settings,
+  count: SlideCount,
+  step: Step,
+  slide: Int,
 ) {
-  require adds_triggers(fewer, more)
-  require are_events_of(before, hits, positions, fewer), are_events_of(after, hits, positions, more)
-  claim keeps_events(before, after)
+  require sensors.size > 0, hits.all(hit => hit.sensor < sensors.size), hits.sorted((x, y) => x < y)
+  require adds_triggers(fewer, more), 1 <= slide <= count
+  claim if Slides(count, step, analyze(hits, sensors, fewer), sensors, fewer) returns a {
+    if Slides(count, step, analyze(hits, sensors, more), sensors, more) returns b {
+      if a.events(slide) returns before {
+        if b.events(slide) returns after { keeps_events(before, after) }
+      }
+    }
+  }
 
-  prove every event in before {
-    any kept in after { kept.prompt == event.prompt }
-  } by {
-    prove event.prompt.size > 0 and more.accepts(event.prompt)
+  triggers_leave_screening(hits, sensors, fewer, more)
+  if Slides(count, step, analyze(hits, sensors, fewer), sensors, fewer) returns a {
+    if Slides(count, step, analyze(hits, sensors, more), sensors, more) returns b {
+      slide_events_stay(a, b, slide)
+    }
   }
 }

@@ -1,5 +1,24 @@
-// Why triggers don't change where hits slide to.
-part of slides
+// Why more triggers keep the events of the same hits, and don't change where hits slide to.
+part of triggers
+
+proof fn events_stay(
+  before: [Event],
+  after: [Event],
+  hits: [Hit],
+  positions: [Position],
+  fewer: Settings,
+  more: Settings,
+) {
+  require adds_triggers(fewer, more)
+  require are_events_of(before, hits, positions, fewer), are_events_of(after, hits, positions, more)
+  claim keeps_events(before, after)
+
+  prove every event in before {
+    any kept in after { kept.prompt == event.prompt }
+  } by {
+    prove event.prompt.size > 0 and more.accepts(event.prompt)
+  }
+}
 
 proof fn moves_are_the_same(stride: Int, sensors: [Sensor], a: Settings, b: Settings) {
   require differ_only_in_triggers(a, b)
