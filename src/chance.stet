@@ -26,6 +26,12 @@ pub fn Tally.add(edit self, events: [Event]) {
   }
 }
 
+pub fn Tally.of(events: [Event]) -> Tally {
+  var tally = Tally()
+  tally.add(events)
+  tally
+}
+
 pub type EventCount = Decimal(3)
 
 // `tally` has the events of all the slides together.
@@ -44,4 +50,25 @@ pub fn Chance.at_least(self, sensors: Size) -> EventCount {
   claim if exact >= 0 { -@slides < 2 * (result.units * @slides - exact) <= @slides }
 
   EventCount.units(1000 * @tally.at_least(sensors)).div(@slides, :half_up)
+}
+
+// The real events, and the slides' events, that have at least `min_sensors`.
+pub data ChanceRow { min_sensors: Size, events: Int, slide_events: Int, chance: EventCount }
+
+// There's a row for `min_sensors`, and for each other size of event, real or slid, in rising order.
+pub fn Chance.rows(self, real_events: [Event], min_sensors: Size) -> List<ChanceRow> {
+  real = Tally.of(real_events)
+  var sizes: List<Size> = [min_sensors], size = 0
+  while real.at_least(size) > 0 or @tally.at_least(size) > 0 {
+    has_events = real.exactly(size) > 0 or @tally.exactly(size) > 0
+    if has_events and size != min_sensors { sizes.push(size) }
+    size += 1
+  }
+
+  sizes.sorted().map(sensors => ChanceRow {
+    min_sensors: sensors,
+    events: real.at_least(sensors),
+    slide_events: @tally.at_least(sensors),
+    chance: @at_least(sensors),
+  })
 }

@@ -99,9 +99,8 @@ fn main() -> u8 {
       :hits => tables.print_hits(analysis, input.sensors)
       :periods => tables.print_periods(analysis.timeline)
       :chance => tables.print_chance(
-        Chance.of(time_slides else panic("the options need --slides")),
-        analysis.events,
-        settings.min_sensors,
+        Chance.of(time_slides else panic("the options need --slides"))
+          .rows(analysis.events, settings.min_sensors)
       )
       :slides => tables.print_slides(time_slides else panic("the options need --slides"))
     }

@@ -1,42 +1,10 @@
 // The report for people to read.
 import unicode
 import ./analysis { Analysis }
-import ./chance { Chance }
-import ./events { Event, sensor_count }
+import ./chance { Chance, Tally }
+import ./event_table { event_header, event_rows }
+import ./events { Event }
 import ./run_settings { Settings }
-
-const event_columns: List<Text> = [
-  "event", "start_ns", "duration_ns", "sensors", "prompt_hits", "delayed_hits", "follows",
-]
-
-pub fn event_header(chance: Chance?) -> List<Text> {
-  if chance is none { event_columns } else { event_columns + ["chance"] }
-}
-
-// Events are numbered from 1.
-pub fn event_number(index: Size?) -> Text {
-  if index is some(known) { "{known + 1}" } else { "" }
-}
-
-pub fn event_rows(events: [Event], chance: Chance?) -> List<List<Text>> {
-  var rows = List<List<Text>>()
-  for index, event in events {
-    sensors = sensor_count(event.prompt)
-    rows.push([
-      event_number(index),
-      "{event.start()}",
-      "{event.end() - event.start()}",
-      "{sensors}",
-      "{event.prompt.size}",
-      "{event.delayed.size}",
-      event_number(event.follows),
-    ])
-
-    if chance is some(known) { rows[index].push("{known.at_least(sensors)}") }
-  }
-
-  rows
-}
 
 fn event_list(events: [Event], chance: Chance?) -> Text {
   if events.is_empty() { return "no events\n" }
@@ -53,7 +21,7 @@ fn totals(lines: [(Str, Int)]) -> Text {
 
 fn slide_totals(chance: Chance, events: [Event], min_sensors: Size) -> Text {
   // A triggered event may have fewer sensors, and then it isn't counted here.
-  real_events = events.count(event => sensor_count(event.prompt) >= min_sensors)
+  real_events = Tally.of(events).at_least(min_sensors)
   rows: List<List<Text>> = [
     ["slides", "{chance.slides}"],
     ["events of {min_sensors} or more sensors", "{real_events}"],

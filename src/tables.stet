@@ -2,12 +2,12 @@
 import csv
 import io
 import ./analysis { Analysis }
-import ./chance { Chance, Tally }
+import ./chance { Chance, ChanceRow }
 import ./detector { Sensor }
+import ./event_table { event_header, event_number, event_rows }
 import ./events { Event, sensor_count }
 import ./hits { Hit }
 import ./live_time { Timeline }
-import ./report { event_header, event_number, event_rows }
 import ./slides { Slides }
 
 const piece_rows = 4096
@@ -32,22 +32,12 @@ pub fn print_events(events: [Event], chance: Chance?) {
   print_table(event_header(chance), event_rows(events, chance), row => row)
 }
 
-pub fn print_chance(chance: Chance, events: [Event], min_sensors: Size) {
-  var real = Tally()
-  real.add(events)
-  var rows: List<Size> = [min_sensors], size = 0
-  while real.at_least(size) > 0 or chance.tally.at_least(size) > 0 {
-    has_events = real.exactly(size) > 0 or chance.tally.exactly(size) > 0
-    if has_events and size != min_sensors { rows.push(size) }
-    size += 1
-  }
-
-  rows.sort()
-  print_table(["min_sensors", "events", "slide_events", "chance"], rows, sensors => [
-    "{sensors}",
-    "{real.at_least(sensors)}",
-    "{chance.tally.at_least(sensors)}",
-    "{chance.at_least(sensors)}",
+pub fn print_chance(rows: [ChanceRow]) {
+  print_table(["min_sensors", "events", "slide_events", "chance"], rows, row => [
+    "{row.min_sensors}",
+    "{row.events}",
+    "{row.slide_events}",
+    "{row.chance}",
   ])
 }
 
