@@ -2,17 +2,14 @@
 import cli
 import io
 import system
-import ./analysis { analyze }
-import ./chance { Chance }
 import ./detector { sensors_named }
 import ./events { MinSensors }
 import ./input { read_input }
+import ./job { Job, SlidePlan }
 import ./light { Distance, Light, RefractiveIndex }
-import ./report { report }
 import ./run_settings { Settings }
-import ./slides { SlideCount, Slides, Step }
+import ./slides { SlideCount, Step, TooManySlides }
 import ./spans { Span }
-import ./tables
 import ./times { Timestamp, Window }
 
 // This is prime. A round step would line one pulse of a steady lamp up with another.
@@ -42,9 +39,7 @@ data Options {
 }
   where start_ns < end_ns, "--end-ns must be after --start-ns",
     (min_listening else min_sensors) >= min_sensors, "--min-listening can't be below --min-sensors",
-    slides is not none or slide_ns is none, "--slide-ns needs --slides",
-    slides is not none or print != :chance, "--print chance needs --slides",
-    slides is not none or print != :slides, "--print slides needs --slides"
+    slides is not none or slide_ns is none, "--slide-ns needs --slides"
 
 Options is cli.Cli {
   hits as "HITS", print as "--print", trigger as "--trigger NAME"
@@ -62,50 +57,41 @@ fn Options.settings(self, take triggers: Set<Size>) -> Settings {
   }
 }
 
-fn chance_of(time_slides: read Slides?) -> Chance? { Chance.of(try time_slides) }
+fn bad_option(message: LogLine) -> cli.Error { cli.invalid("flashes", message) }
+
+fn Options.job(self) -> Job {
+  plan = @slides.map(count => SlidePlan { count, step: @slide_ns else default_step })
+  match @print {
+    :report => :run(:report, plan)
+    :events => :run(:events, plan)
+    :hits => :run(:hits, plan)
+    :periods => :run(:periods, plan)
+    :chance => :chance(plan else fail bad_option("--print chance needs --slides"))
+    :slides => :slides(plan else fail bad_option("--print slides needs --slides"))
+  }
+}
 
 fn main() -> u8 {
   options = cli.read<Options>("flashes") catch e { return cli.report(e) }
+  job = options.job() catch e { return cli.report(e) }
   input = read_input(options.sensors, options.busy, options.hits) catch e {
     return io.report(1, "flashes: {system.unquoted_line(e.message)}")
   }
 
   triggers = sensors_named(options.trigger, input.sensors) catch e {
     names = e.names.keys().sorted().map(name => "\"{name}\"").join(" or ")
-    return cli.report(
-      cli.invalid("flashes", "--trigger: there's no sensor {system.unquoted_line(names)}")
-    )
+    return cli.report(bad_option("--trigger: there's no sensor {system.unquoted_line(names)}"))
   }
 
-  settings = options.settings(triggers)
-  analysis = analyze(input.hits, input.sensors, settings)
-  step = options.slide_ns else default_step
-  time_slides = options.slides.map(
-    count => Slides(count, step, analysis, input.sensors, settings)
-  ) catch e {
-    return cli.report(
-      cli.invalid(
-        "flashes",
-        "--slides * sensors * --slide-ns is more than the live time. Slides that fit: {e.fit}",
+  job.carry_out(input, options.settings(triggers)) catch e {
+    return match e {
+      TooManySlides { fit } => cli.report(
+        bad_option(
+          "--slides * sensors * --slide-ns is more than the live time. Slides that fit: {fit}"
+        )
       )
-    )
-  }
-
-  {
-    match options.print {
-      :report =>
-        io.write_stdout(report(analysis, settings, input.hits.size, chance_of(time_slides)))
-      :events => tables.print_events(analysis.events, chance_of(time_slides))
-      :hits => tables.print_hits(analysis, input.sensors)
-      :periods => tables.print_periods(analysis.timeline)
-      :chance => tables.print_chance(
-        Chance.of(time_slides else panic("the options need --slides"))
-          .rows(analysis.events, settings.min_sensors)
-      )
-      :slides => tables.print_slides(time_slides else panic("the options need --slides"))
+      io.Error(error) => io.report(3, "flashes: the output is incomplete: {error}")
     }
-  } catch e {
-    return io.report(3, "flashes: the output is incomplete: {e}")
   }
 
   0

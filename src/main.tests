@@ -77,6 +77,16 @@ test "settings that make no sense are refused" with scenarios {
   })
 }
 
+test "an output that needs --slides is refused before the input is read" with scenarios {
+  print = each("chance", "slides")
+  with_tool(() => {
+    expect run_command("{usual} --print {print} missing") == CommandResult {
+      exit_code: 2,
+      stderr: "flashes: --print {print} needs --slides (see --help)\n",
+    }
+  })
+}
+
 test "slides may just fill the live time, whatever is printed" with scenarios {
   print = each(Output.all).name
   options = "--end-ns 10000 --slides 3 --slide-ns 1000 --print {print}"
