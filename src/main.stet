@@ -35,7 +35,7 @@ data Options {
   echo_ns: Window = 100,  // how long after a hit its sensor may echo
   delayed_ns: Window = 10_000,  // how long after an event a flash is linked to it
   slides: SlideCount?,  // make this many time slides, to count the events that are chance
-  slide_ns: Step?,  // the slides' step (default: 9973)
+  slide_ns: Step?,  // the slides' step (default: {default_step})
 }
   where start_ns < end_ns, "--end-ns must be after --start-ns",
     (min_listening else min_sensors) >= min_sensors, "--min-listening can't be below --min-sensors",
@@ -71,8 +71,21 @@ fn Options.job(self) -> Job {
   }
 }
 
+// The help comes from the comments in Options, where a constant isn't filled in. And --slide-ns
+// can't have an ordinary default, since it's refused if it's given without --slides.
+fn print_help(lines: [LogLine]) -> u8 {
+  for line in lines {
+    Console.print(line.unquoted().replace(`{default_step}`, "{default_step}"))
+  }
+
+  0
+}
+
 fn main() -> u8 {
-  options = cli.read<Options>("flashes") catch e { return cli.report(e) }
+  options = cli.read<Options>("flashes", prints_help: false) catch e {
+    return if e.reason is :help { print_help(e.help) } else { cli.report(e) }
+  }
+
   job = options.job() catch e { return cli.report(e) }
   input = read_input(options.sensors, options.busy, options.hits) catch e {
     return io.report(1, "flashes: {system.unquoted_line(e.message)}")

@@ -52,6 +52,14 @@ test "the default step is 9973 ns, both in a slide and in what fits" with scenar
   })
 }
 
+test "the help gives the default step" with scenarios {
+  with_tool(() => {
+    help = run_command(each("--help", "-h"))
+    expect help.exit_code == 0 and help.stderr == "" and help.stdout.starts_with("usage: flashes")
+    expect help.stdout.contains("--slide-ns N          the slides' step (default: 9973) (1 to ")
+  })
+}
+
 test "settings that make no sense are refused" with scenarios {
   (option, message) = each(
     ("--min-sensors 1", "--min-sensors: must be at least 2, since one sensor never makes an event"),
