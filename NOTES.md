@@ -32,8 +32,6 @@ These are the ones that neither SPEC.md nor README.md gives.
 
 ### Events
 - A hit that's set aside still has echoes, which can cost an event in live time.
-- A sensor is listening during its echo window.
-- An event's start, duration and sensor count come from its prompt hits alone.
 - Hits at the same time go in the order of their sensors' names. That settles how events are
   numbered, and which of two prompt hits is the latest.
 - A stray hit during an event, after its first hit, is delayed too.

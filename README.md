@@ -1,15 +1,36 @@
 # flashes
 
-Builds candidate particle events from the hits of a neutrino detector's light sensors, and measures
-exactly how long enough sensors were listening. Time slides say how many of the events are chance.
+A neutrino detector is an array of light sensors in water or ice. Each sensor reports tiny flashes,
+and most of them are noise. This command finds the flashes that a particle may have made, because
+several sensors saw them close together. It lists those candidate events, and measures exactly how
+long enough sensors were listening. It can also estimate how many of the events are only chance.
+
+## The words that it uses
+- A **run** is the period that's analyzed. Its times are whole nanoseconds (ns).
+- A **hit** is one sensor's report of a flash, at one time.
+- A sensor's **cable delay** is how long its signals take to reach the electronics that record them.
+- An **echo** is a false hit, which a sensor's electronics make just after another.
+- A sensor is **busy** in the periods when the input says that it couldn't take hits. At all other
+  times it's **listening**, even just after a hit.
+- The detector is **live** while enough sensors are listening, and is otherwise **blind**.
+- An **event** is a group of hits on several sensors, close enough in time for light to connect
+  them. Those are its **prompt** hits.
+- A **delayed** hit is a stray one that comes soon after an event, and is counted with it.
+- A hit's **fate** is what became of it. It's prompt or delayed if it's in an event. It's **set
+  aside** if it's an echo, or came outside the run or in busy or blind time. The rest are **noise**.
+- A **trigger** is a trusted sensor, which needs only one other to make an event.
+- A **time slide** is a copy of the run with each sensor's hits shifted by a different amount. Real
+  coincidences fall apart in it, so it shows how many events form by chance.
 
 ## Running it
-Build it with `stet build -o tmp/flashes`, and try the example run:
+From the top of this project, build the program and try it on the example, which has four sensors:
 
+    stet build -o tmp/flashes
     tmp/flashes --sensors example/sensors.csv --busy example/busy.csv \
       --start-ns 0 --end-ns 100000 --min-listening 3 example/string-a.csv example/string-b.csv
 
-It prints this, and then a count of the hits by what became of them:
+The last two files have the hits, and `--min-listening 3` says that the detector is live while three
+sensors are listening. The program prints this report:
 
     event  start_ns  duration_ns  sensors  prompt_hits  delayed_hits  follows
         1      1000          130        4            4             0
@@ -20,19 +41,34 @@ It prints this, and then a count of the hits by what became of them:
       live          95000
       blind          5000
 
-For CSV, add `--print events`, `--print periods` (each live and blind period) or `--print hits` (each
-hit's fate and event). `--help` lists the options. The exit code is 1 for a mistake in the input,
-which is reported with its file and line, 2 for a bad option, and 3 if output was lost.
+    hits           15
+      prompt        9
+      delayed       1
+      noise         1
+      echo          1
+      outside_run   0
+      while_busy    1
+      while_blind   2
+
+The first table has a row for each event. Its start, duration and number of sensors come from its
+prompt hits alone. Event 2 began soon after event 1, so it `follows` that one. The second table
+divides the run into live and blind time, and the third counts the hits by their fates.
+
+For CSV in place of the report, add `--print events` for the events, `--print periods` for each live
+and blind period, or `--print hits` for each hit's fate and event. `--help` lists the options. The
+exit code is 1 for a mistake in the input, which is reported with its file and line, 2 for a bad
+option, and 3 if output was lost.
 
 ## Input
-Each file is CSV with a header. Rows and columns may be in any order, and other columns are ignored.
-Each kind may be split over several files (repeat `--sensors` or `--busy`), and `-` is standard input.
+There are three kinds of file, and each is CSV with a header. Rows and columns may be in any order,
+and other columns are ignored. Each kind may be split over several files, so you can repeat
+`--sensors` and `--busy`. The name `-` means standard input.
 
-| File | Columns | |
+| File | Columns | What a row gives |
 |-|-|-|
-| `--sensors` | `sensor,x_m,y_m,z_m,cable_delay_ns` | A name, and a position to at most three decimals |
-| `--busy` | `sensor,start_ns,end_ns` | When that sensor wasn't listening. It's optional |
-| hits | `sensor,time_ns` | |
+| `--sensors` | `sensor,x_m,y_m,z_m,cable_delay_ns` | A sensor's name, its position in meters to at most three decimals, and its cable delay |
+| `--busy` (optional) | `sensor,start_ns,end_ns` | A period in which that sensor was busy |
+| hits | `sensor,time_ns` | One hit |
 
 Times are whole nanoseconds, and can be Unix time. A period includes its start but not its end.
 
@@ -47,6 +83,8 @@ Three mistakes in the input can go unnoticed:
   that runs to the next `"`, and the rows in between are lost.
 
 ## How events are built
+The number in parentheses after an option is its default.
+
 1. Each hit and busy period is moved earlier by its sensor's cable delay. The run's start and end,
    and the results, are in this corrected time.
 2. A hit within `--echo-ns` (100) of its sensor's last hit, not counting echoes, is an `echo`.
@@ -54,13 +92,15 @@ Three mistakes in the input can go unnoticed:
    That defaults to `--min-sensors`. Hits are set aside if they're `outside_run`, `while_busy` or
    `while_blind`.
 4. Two of the remaining hits connect if they're on different sensors, and their gap is at most
-   distance × `--refractive-index` (1.35) / c + `--tolerance-ns` (10). Chains of them form groups.
+   distance × `--refractive-index` (1.35) / c + `--tolerance-ns` (10), where c is the speed of light
+   in a vacuum. Chains of connected hits form groups.
 5. A group with `--min-sensors` (2) or more different sensors is an event, and its hits are `prompt`.
    So is a group that has a `--trigger` sensor and at least one other.
 6. Any other hit is `delayed` if it's within `--delayed-ns` (10000) after a prompt hit, and joins
    the event of the latest one. An event whose first hit is delayed like that `follows` that event.
    The rest are `noise`.
 
+### Large detectors and far sensors
 With `--reach-m`, steps 4 and 6 never link sensors that are farther apart than that. **Set it for a
 large detector,** to about the distance that light survives, and raise `--min-sensors`. Otherwise
 the noise of thousands of sensors chains together into very long events.
@@ -84,13 +124,14 @@ that a trusted sensor saw, such as a muon tagger. NAME has to match a listed sen
 - `--min-listening` still defaults to `--min-sensors`, and can't be below it.
 
 ## How many events are chance
-`--slides N` (1 to 1000) makes N time slides. Each shifts every sensor's hits by a different amount,
-so that real coincidences fall apart, and counts the events that still form.
+`--slides N` makes N time slides, where N is from 1 to 1000, and counts the events that still form
+in them.
 
-- A sensor's usable time is when the detector is live and that sensor isn't busy. It forms a ring.
+- A sensor's usable time is when the detector is live and that sensor isn't busy. It forms a ring,
+  so a hit that moves past its end comes back at its start.
 - Sensors are numbered from 0, in the order of their names. In slide k, the `prompt`, `delayed` and
-  `noise` hits of sensor i move k × i × S usable nanoseconds later round its ring. S is `--slide-ns`
-  (9973).
+  `noise` hits of sensor i move k × i × S usable nanoseconds later round its ring. S is the step,
+  which `--slide-ns` sets, and is 9973 by default.
 - The moved hits make events by steps 4 and 5, with the same triggers, in ordinary time.
 - The **chance** for m sensors is the number of events with at least m sensors in all the slides,
   divided by N. It's how many such events noise should give this run.
@@ -169,24 +210,40 @@ run that finishes. The steps are those of "How events are built".
   own. Dividing a count rounds to the nearest thousandth, with a half going up. That the counts start
   at zero, take in each of the N slides once and are divided by N is only tested.
 
-The claims are in src/, in input.stet, analysis.stet, slides.stet, triggers.stet, detector.stet and
-chance.stet.
+The claims that state these are in src/, in input.stet, analysis.stet, slides.stet, triggers.stet,
+detector.stet and chance.stet. `stet prove` proves them.
 
-These are only tested:
-- Reading the files: that no file or row is skipped, that each cell is read as it's written, that
-  good input is accepted, and that bad input, such as a row for an unknown sensor, is refused.
-- The options and their defaults, and that they and the input reach the proved code unchanged.
-- That slides leave the real results as they were. Those are finished before the slides start.
-- All that's printed: the report's counts, each event's start, duration, counts and chance, the
-  tables, the messages and the exit codes.
-- That a run finishes, and how long it takes.
+The rest is only tested:
+- No file or row is skipped, each cell is read as it's written, good input is accepted, and bad
+  input, such as a row for an unknown sensor, is refused.
+- The options have the defaults given here, and they and the input reach the proved code unchanged.
+- Slides leave the real results as they were. Those are finished before the slides start.
+- All that's printed is right. That covers the report's counts, each event's start, duration, counts
+  and chance, the tables, the messages and the exit codes.
+- A run finishes, and doesn't take too long.
 
-The tests compare all six outputs with a slow, separate model, on random runs that are split into
-files at random. Some runs are small and crowded. Others have up to 40 sensors over hundreds of
-meters, with hits at the limit of light's travel time. Both are tried with and without triggers.
-test/large.sh runs the built program on 1.5 million hits, and test/time_limits.sh limits its time on bright events,
-over several layouts and reaches. test/slides.sh checks slides on 5,000 sensors with 20,000 blind periods,
-and the sea run above. test/time_ratios.sh checks that little time is added by a long delayed window, by hits on
-far sensors, or in slides by a reach or by sensors with no hits. A slide's time beside the real
-run's, and its memory, were measured by hand.
-Overflow and indexes are checked at run time.
+Overflow and indexes are checked at run time. A slide's time beside the real run's, and its memory,
+were measured by hand.
+
+### The tests
+`stet test` runs the tests in src/. Those of the whole program are in src/main.tests, for the
+options, and in src/scenes/, which has a file for each other subject.
+
+src/scenes/random_runs.tests compares all six outputs with a slow, separate model, src/model.tests,
+on random runs that are split into files at random. Some runs are small and crowded. Others have up
+to 40 sensors over hundreds of meters, with hits at the limit of light's travel time. Both kinds are
+tried with and without triggers.
+
+`stet test --scripts` also tries the built program, with these scripts:
+- test/run.sh checks its output and exit codes with real files and a pipe.
+- test/large.sh checks its answers on 1.5 million hits.
+- test/slides.sh checks slides on 5,000 sensors with 20,000 blind periods, and on the sea run above.
+- test/time_limits.sh limits its time on bright events, over several layouts and reaches, and on
+  long delayed windows and far sensors.
+- test/time_ratios.sh compares pairs of runs. It checks that little time is added by a long delayed
+  window, by hits on far sensors, or in slides by a reach or by sensors with no hits.
+
+## Changing it
+NOTES.md has the rules that must always hold, and the finer ones that this page leaves out. Start
+reading the code at `analyze`, in src/analysis.stet. The top of src/zones.stet explains what makes
+its searches fast.

@@ -1,5 +1,5 @@
 # What the scripts in this folder share. Each starts in an empty folder, with the path of the built
-# program in $PROGRAM. That build isn't optimized.
+# program in $PROGRAM. That build may not be optimized.
 set -eu
 
 # Runs the program, and saves what it prints in the file `out`. It may use $1 seconds of processor
