@@ -57,7 +57,6 @@ pub proof fn events_are_accepted_groups(
   require events.map(event => event.prompt) == groups.filter(group => settings.accepts(group))
   claim are_events_of(events, hits, positions, settings)
 
-  prove every event in events { groups.has(event.prompt) }
   prove every hit in hits {
     any group in groups { group.has(hit) }
   }

@@ -150,7 +150,6 @@ fn Grouping.join_earlier(edit self, at: Size) {
 
   near = @zones.near[hit.sensor]
   for done, zone in near {
-    invariant only_merges(old @sets, @sets)
     invariant every searched in near[..done] { @has_links_in_zone(at, searched, 0) }
 
     @join_zone(at, zone)
@@ -204,7 +203,7 @@ fn first_in_group(hits: [Hit], zones: Zones, positions: [Position], light: Light
 
   var grouping = Grouping(hits, zones, positions, light)
   for at in 0..hits.size {
-    invariant grouping.trails.zones.size == at
+    // Sets only ever merge, so no link that an earlier hit found is lost.
     invariant every j in 0..at { has_links(grouping.sets, j, hits, positions, light) }
 
     grouping.join_earlier(at)

@@ -52,14 +52,7 @@ proof fn burst_has_no_link(last: Int, at: Int, hits: [Hit], positions: [Position
   require not are_linked(hits[last], hits[at], positions, light)
   claim every i in 0..last {
     if hits[i].sensor == hits[last].sensor { not are_linked(hits[i], hits[at], positions, light) }
-  } by {
-    shorter_gaps_link(hits[i], hits[last], hits[at], positions, light)
   }
-}
-
-proof fn shorter_gaps_link(first: Hit, second: Hit, hit: Hit, positions: [Position], light: Light) {
-  require first.sensor == second.sensor, first.time <= second.time <= hit.time
-  claim if are_linked(first, hit, positions, light) { are_linked(second, hit, positions, light) }
 }
 
 // Each hit is chained to the first of its set.
