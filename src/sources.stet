@@ -104,7 +104,7 @@ fn Sources.walk_trails(self, flash: Hit, edit steps: Size) -> Mark? {
   claim if result is some(mark) { @is_after_latest(mark, flash) }
 
   var latest: Mark = 0
-  near = @zones.near[flash.sensor]
+  (position, near) = (@positions[flash.sensor], @zones.near[flash.sensor])
   for done, zone in near {
     invariant latest <= @passed and (latest == 0 or @is_source(latest - 1, flash))
     invariant every i in latest..@passed {
@@ -118,7 +118,7 @@ fn Sources.walk_trails(self, flash: Hit, edit steps: Size) -> Mark? {
         if @trails.zones[i] == zone { not @is_source(i, flash) }
       }
 
-      if @light.reaches(@positions[@prompts[unseen - 1].hit.sensor], @positions[flash.sensor]) {
+      if @light.reaches(@positions[@prompts[unseen - 1].hit.sensor], position) {
         latest = unseen
       } else {
         steps = try Size.of(steps - 1)
