@@ -78,6 +78,9 @@ fn Grouping.new(hits: [Hit], zones: Zones, positions: [Position], light: Light) 
     chains.chained_to_itself(hit, hits, positions, light)
   }
 
+  var joined_from = List<Mark>(), burst_from = List<Mark>()
+  joined_from.reserve(hits.size)
+  burst_from.reserve(hits.size)
   Grouping {
     hits,
     zones,
@@ -86,8 +89,8 @@ fn Grouping.new(hits: [Hit], zones: Zones, positions: [Position], light: Light) 
     gap_limit: light.gap_limit(positions_heard(hits, positions)),
     sets: graph.UnionFind.new(),
     trails: Trails(positions.size),
-    joined_from: [],
-    burst_from: [],
+    joined_from,
+    burst_from,
   }
 }
 
