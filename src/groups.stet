@@ -188,6 +188,9 @@ fn Grouping.add(edit self, at: Size) {
   @burst_from.push(if is_same_sensor { @burst_from[previous - 1] } else { previous })
 }
 
+// Frees the rest, so that what's made next can reuse its memory.
+fn Grouping.into_sets(take self) -> graph.UnionFind { take @sets }
+
 // For each hit, returns the index of the first hit in its group.
 fn first_in_group(hits: [Hit], zones: Zones, positions: [Position], light: Light) -> List<Size> {
   proved require is_in_time_order(hits), zones.hide_nothing(positions, light)
@@ -213,7 +216,7 @@ fn first_in_group(hits: [Hit], zones: Zones, positions: [Position], light: Light
     grouping.add(at)
   }
 
-  grouping.sets.labels(hits.size)
+  grouping.into_sets().labels(hits.size)
 }
 
 // Each group is in time order, and the groups are in the order of their first hits.
